@@ -77,6 +77,14 @@ pub fn destination_in(instructions: [Instruction]) -> Place? {
   none
 }
 
+pub fn hold_in(instructions: [Instruction]) -> Hold? {
+  for instruction in instructions {
+    if instruction is :hold(hold) { return hold }
+  }
+
+  none
+}
+
 pub fn taxiways_in(instructions: [Instruction]) -> List<Taxiway> {
   instructions.filter_map(given => if given is :via(taxiway) { taxiway } else { none })
 }

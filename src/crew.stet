@@ -1,0 +1,92 @@
+// A crew, and the plan that it makes from what it hears. It's never given a transmission, only the
+// phrases that got through, so it can't act on what the tower meant.
+import ./airport { Cell, Place, Position }
+import ./phrases { CallSign, Hold, Instruction, Phrase }
+
+pub data Plan {
+  destination: Place? = none,
+  route: List<Cell> = [],  // the cells that are still ahead
+  hold: Hold? = none,
+}
+
+pub type Crew {
+  pub readonly call_sign: CallSign,
+  pub readonly plan: Plan = Plan {},
+  // It has asked to taxi, and has had no route yet.
+  pub readonly is_expecting_route: Bool = false,
+}
+
+pub type Reply = readback(List<Instruction>) | say_again | unable
+
+pub fn Crew.new(call_sign: CallSign) -> Crew { Crew { call_sign } }
+
+pub fn Crew.request_taxi(edit self) { @is_expecting_route = true }
+
+// Acts on what was heard of one call from the tower. Returns none if the crew doesn't answer.
+pub fn Crew.hear(edit self, heard: [Phrase], at: Position) -> Reply? {
+  // A crew never changes its plan without reading back just the instructions that it heard.
+  claim if result is some(:readback(said)) {
+    said == phrases.instructions_in(heard)
+  } else {
+    @plan == old @plan
+  }
+
+  // It never heads for a place, or stops for a hold, that it didn't hear.
+  claim @plan.destination == old @plan.destination
+    or (@plan.destination is some(place) and heard.has(:instruction(:taxi_to(place))))
+  claim if @plan.hold is some(hold) and @plan.hold != old @plan.hold {
+    heard.has(:instruction(:hold(hold)))
+  }
+
+  // It ignores a call unless it heard its own call sign, or one that sounds like it.
+  claim if result is not none {
+    heard.first() is some(:call_sign(called))
+      and (called == @call_sign or called.sounds_like(@call_sign))
+  }
+
+  // It always answers instructions that came with its own call sign.
+  claim if heard.first() == Phrase.call_sign(@call_sign)
+      and phrases.instructions_in(heard).size > 0 {
+    result is not none
+  }
+
+  if not @takes_as_its_own(heard) { return none }
+  instructions = phrases.instructions_in(heard)
+  if instructions.is_empty() {
+    return if heard.size == 1 { :say_again } else { none }
+  }
+
+  via = phrases.taxiways_in(instructions)
+  if phrases.destination_in(instructions) is some(place) {
+    route = airport.route(at, place, via) else return :unable
+    @plan = Plan { destination: place, route }
+    @is_expecting_route = false
+  } else if not via.is_empty() {
+    return :say_again
+  }
+
+  if instructions.has(:resume) { @plan.hold = none }
+  if phrases.hold_in(instructions) is some(hold) { @plan.hold = hold }
+  :readback(instructions)
+}
+
+// A crew that's waiting for a route hears what it expects to, if the call sign is close enough.
+fn Crew.takes_as_its_own(self, heard: [Phrase]) -> Bool {
+  [:call_sign(called), ..] = heard else return false
+  if called == @call_sign { return true }
+  @is_expecting_route
+    and called.sounds_like(@call_sign)
+    and heard.any(phrase => phrase is :instruction(:taxi_to(_)))
+}
+
+// A crew puts its call sign last.
+pub fn Reply.phrases(self, from: CallSign) -> List<Phrase> {
+  var said: List<Phrase> = match self {
+    :readback(instructions) => instructions.map(given => Phrase.instruction(given))
+    :say_again => [:say_again]
+    :unable => [:unable]
+  }
+
+  said.push(:call_sign(from))
+  said
+}
