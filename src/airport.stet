@@ -12,6 +12,11 @@ pub table Heading | dx: Int | dy: Int {
 
 pub fn Cell.toward(self, heading: Heading) -> Cell { cell(@x + heading.dx, @y + heading.dy) }
 
+pub fn Cell.heading_to(self, neighbor: Cell) -> Heading {
+  Heading.all.first_where(heading => @toward(heading) == neighbor)
+    else panic("the cells don't touch")
+}
+
 pub fn cell(x: Int, y: Int) -> Cell { Cell { x, y } }
 
 pub data Position { cell: Cell, heading: Heading }

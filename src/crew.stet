@@ -1,6 +1,6 @@
 // A crew, and the plan that it makes from what it hears. It's never given a transmission, only the
 // phrases that got through, so it can't act on what the tower meant.
-import ./airport { Cell, Place, Position }
+import ./airport { Cell, Place, Position, Taxiway }
 import ./phrases { CallSign, Hold, Instruction, Phrase }
 
 pub data Plan {
@@ -77,6 +77,39 @@ fn Crew.takes_as_its_own(self, heard: [Phrase]) -> Bool {
   @is_expecting_route
     and called.sounds_like(@call_sign)
     and heard.any(phrase => phrase is :instruction(:taxi_to(_)))
+}
+
+// The cell that the crew wants to move to now, or none if it's holding or has nowhere to go.
+pub fn Crew.next_cell(self, here: Cell) -> Cell? {
+  next = try @plan.route.first()
+  is_holding = match @plan.hold {
+    none => false
+    some(:position) => true
+    some(:short_of(taxiway) | :give_way(_, taxiway)) => taxiway.has(next) and not taxiway.has(here)
+  }
+
+  if is_holding { none } else { next }
+}
+
+pub fn Crew.reach_next_cell(edit self) { _ = @plan.route.remove(0) }
+
+// A crew that's giving way watches the junction where it will join the taxiway. It doesn't know
+// who went by before it was told to.
+pub fn Crew.watch(edit self, here: Cell, traffic: CallSign, traffic_at: Cell) {
+  some(:give_way(awaited, taxiway)) = @plan.hold else return
+  if traffic == awaited and first_entry(taxiway, here, @plan.route) == traffic_at {
+    @plan.hold = none
+  }
+}
+
+fn first_entry(taxiway: Taxiway, from: Cell, route: [Cell]) -> Cell? {
+  var previous = from
+  for next in route {
+    if taxiway.has(next) and not taxiway.has(previous) { return next }
+    previous = next
+  }
+
+  none
 }
 
 // A crew puts its call sign last.

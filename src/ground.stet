@@ -1,0 +1,96 @@
+// Where the aircraft are, and how they move. It knows the crews' plans, and not the tower's.
+import ./airport { Cell, Place, Position }
+import ./crew { Crew, Reply }
+import ./phrases { CallSign, Phrase }
+
+pub const seconds_per_cell = 4
+
+pub type Phase =
+  | landing(clears_runway_at: Size)
+  | on_ground
+  | nose_to_nose(other: CallSign, since: Size)  // only a tug can end this
+  | departed(since: Size)
+
+pub data Aircraft { crew: Crew, position: Position, phase: Phase }
+
+// Whether it takes up a cell. Its crew is on the frequency for just as long.
+pub fn Aircraft.is_present(self) -> Bool { @phase is :on_ground | :nose_to_nose(_, _) }
+
+pub fn Aircraft.is_at(self, spot: Cell) -> Bool { @is_present() and @position.cell == spot }
+
+pub type Ground { pub readonly aircraft: List<Aircraft> = [] }
+  // No two aircraft are ever in the same place.
+  claim every i in 0..@aircraft.size {
+    every j in 0..@aircraft.size {
+      if i != j and @aircraft[i].is_present() { not @aircraft[j].is_at(@aircraft[i].position.cell) }
+    }
+  }
+
+pub fn Ground.new() -> Ground { Ground {} }
+
+// The aircraft appears at that second, or as soon afterward as its place is free.
+pub fn Ground.add(edit self, call_sign: CallSign, place: Place, second: Size) {
+  @aircraft.push(Aircraft {
+    crew: Crew.new(call_sign),
+    position: place.start(),
+    phase: :landing(second),
+  })
+}
+
+pub fn Ground.request_taxi(edit self, index: Size) { @aircraft[index].crew.request_taxi() }
+
+pub fn Ground.hear(edit self, index: Size, heard: [Phrase]) -> Reply? {
+  edit listener = @aircraft[index]
+  if not listener.is_present() { return none }
+  listener.crew.hear(heard, listener.position)
+}
+
+pub fn Ground.advance_to(edit self, now: Size) {
+  for index in 0..@aircraft.size {
+    @appear_if_due(index, now)
+    if now % seconds_per_cell == 0 { @taxi(index, now) }
+    @show_to_other_crews(index)
+  }
+}
+
+fn Ground.occupant(self, spot: Cell) -> Size? { @aircraft.find_where(other => other.is_at(spot)) }
+
+fn Ground.appear_if_due(edit self, index: Size, now: Size) {
+  :landing(due) = @aircraft[index].phase else return
+  if due <= now and @occupant(@aircraft[index].position.cell) is none {
+    @aircraft[index].phase = :on_ground
+  }
+}
+
+fn Ground.taxi(edit self, index: Size, now: Size) {
+  if @aircraft[index].phase is not :on_ground { return }
+  here = @aircraft[index].position.cell
+  next = @aircraft[index].crew.next_cell(here) else return
+
+  if @occupant(next) is some(other) {
+    if @aircraft[other].phase is :on_ground and @aircraft[other].crew.plan.route.first() == here {
+      @aircraft[index].stop_facing(@aircraft[other], now)
+      @aircraft[other].stop_facing(@aircraft[index], now)
+    }
+
+    return
+  }
+
+  @aircraft[index].position = Position { cell: next, heading: here.heading_to(next) }
+  @aircraft[index].crew.reach_next_cell()
+  if next == Place.runway.cell { @aircraft[index].phase = :departed(now) }
+}
+
+fn Aircraft.stop_facing(edit self, other: Aircraft, now: Size) {
+  @position.heading = @position.cell.heading_to(other.position.cell)
+  @phase = :nose_to_nose(other.crew.call_sign, now)
+}
+
+fn Ground.show_to_other_crews(edit self, index: Size) {
+  if not @aircraft[index].is_present() { return }
+  (call_sign, spot) = (@aircraft[index].crew.call_sign, @aircraft[index].position.cell)
+  for other in 0..@aircraft.size {
+    edit watcher = @aircraft[other]
+    if other != index { watcher.crew.watch(watcher.position.cell, call_sign, spot) }
+  }
+}

@@ -1,0 +1,81 @@
+import ./airport { cell }
+import ./phrases { Instruction, taxi }
+
+const heron = CallSign { airline: :heron, number: 421 }
+const otter = CallSign { airline: :otter, number: 8 }
+
+fn two_aircraft(herons: Place, otters: Place) -> Ground {
+  var ground = Ground.new()
+  ground.add(heron, herons, 0)
+  ground.add(otter, otters, 0)
+  ground.advance_to(0)
+  ground
+}
+
+fn Ground.tell(edit self, index: Size, instructions: [Instruction]) {
+  var heard: List<Phrase> = [:call_sign(@aircraft[index].crew.call_sign)]
+  for given in instructions { heard.push(:instruction(given)) }
+  _ = @hear(index, heard)
+}
+
+fn Ground.run_for(edit self, seconds: Size) {
+  for now in 1..=seconds { @advance_to(now) }
+}
+
+fn Ground.cells(self) -> List<Cell> { @aircraft.map(each_one => each_one.position.cell) }
+
+test "an aircraft moves a cell every four seconds, and only once it's told to" {
+  var ground = two_aircraft(:gate_1, :cargo)
+  ground.tell(0, taxi(:runway, []))
+  ground.run_for(12)
+  expect ground.cells() == [cell(2, 2), Place.cargo.cell]
+}
+
+test "aircraft that meet head on stop nose to nose, for good" {
+  var ground = two_aircraft(:gate_1, :cargo)
+  ground.tell(0, taxi(:gate_3, []))
+  ground.tell(1, taxi(:gate_2, []))
+  ground.run_for(100)
+  expect ground.aircraft[0].phase == :nose_to_nose(otter, 44)
+  expect ground.aircraft[1].phase == :nose_to_nose(heron, 44)
+
+  ground.tell(0, taxi(:runway, []))
+  ground.run_for(100)
+  expect ground.cells() == [cell(11, 2), cell(12, 2)]
+}
+
+test "an aircraft queues behind one that's holding short, and both then take off" {
+  var ground = two_aircraft(:gate_1, :gate_2)
+  ground.tell(0, taxi(:runway, [:charlie]) + [:hold(:short_of(:bravo))])
+  ground.tell(1, taxi(:runway, [:charlie]))
+  ground.run_for(100)
+  expect ground.cells() == [cell(0, 5), cell(0, 4)]
+
+  ground.tell(0, [:resume])
+  ground.run_for(100)
+  expect ground.aircraft.all(gone => gone.phase is :departed(_))
+}
+
+test "a crew that gives way goes on once the traffic has passed" {
+  var ground = two_aircraft(:gate_1, :gate_3)
+  ground.tell(1, taxi(:gate_2, []) + [:hold(:give_way(heron, :alpha))])
+  ground.tell(0, taxi(:cargo, []))
+  ground.run_for(200)
+  expect ground.cells() == [Place.cargo.cell, Place.gate_2.cell]
+}
+
+test "a crew that gives way to traffic that never comes keeps waiting" {
+  var ground = two_aircraft(:gate_1, :gate_3)
+  ground.tell(1, taxi(:gate_2, []) + [:hold(:give_way(heron, :alpha))])
+  ground.tell(0, taxi(:runway, []))
+  ground.run_for(200)
+  expect ground.aircraft[1].is_at(cell(14, 1))
+}
+
+test "an arrival waits for its exit to be free" {
+  var ground = two_aircraft(:mid_exit, :mid_exit)
+  expect not ground.aircraft[1].is_present()
+  ground.tell(0, taxi(:cargo, []))
+  ground.run_for(4)
+  expect ground.aircraft[1].is_at(Place.mid_exit.cell)
+}
