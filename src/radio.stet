@@ -17,6 +17,11 @@ pub fn order(start: Size, to: CallSign, instructions: [Instruction]) -> Transmis
   Transmission { start, speaker: :tower, phrases }
 }
 
+// Who the tower is calling. It's none for anyone else's call, and for one to all stations.
+pub fn Transmission.addressee(self) -> CallSign? {
+  if @speaker is :tower and @phrases.first() is some(:call_sign(called)) { called } else { none }
+}
+
 pub fn Transmission.seconds(self) -> Size { @phrases.sum(phrase => phrase.seconds()) }
 
 pub fn Transmission.end(self) -> Size { @start + @seconds() }
