@@ -3,7 +3,7 @@
 import ./airport { Place }
 import ./ground { Ground, seconds_per_cell }
 import ./phrases { CallSign, Phrase }
-import ./radio { Fade, Transmission }
+import ./radio { Fade, Span, Transmission }
 
 // `to` is where the flight ought to go. Its crew has only the radio to go by.
 pub data Flight { call_sign: CallSign, from: Place, to: Place, appears_at: Size = 0 }
@@ -11,10 +11,10 @@ pub data Flight { call_sign: CallSign, from: Place, to: Place, appears_at: Size 
 pub data Script { flights: List<Flight>, calls: List<Transmission>, fades: List<Fade> = [] }
 
 pub type Morning {
-  pub readonly flights: List<Flight>,
+  pub readonly script: Script,
   // Everything that was said, in order.
   pub readonly air: List<Transmission>,
-  // One for each second. Its aircraft are in the same order as the flights.
+  // One for each second. Its aircraft are in the same order as the script's flights.
   pub readonly moments: List<Ground>,
 }
 
@@ -39,7 +39,7 @@ pub fn Morning.new(script: Script) -> Morning {
   report_standoffs(field, edit air)
   moments.grow_to(quiet_from(air) + 1, field)
   air.sort_by(call => call.start)
-  Morning { flights: script.flights, air, moments }
+  Morning { script, air, moments }
 }
 
 fn quiet_from(air: [Transmission]) -> Size { air.map(call => call.end()).max() else 0 }
@@ -104,14 +104,17 @@ fn report_standoffs(field: Ground, edit air: List<Transmission>) {
 
 pub fn Morning.last_second(self) -> Size { @moments.size - 1 }
 
+pub fn Morning.busy_spans(self) -> List<Span> { @air.map(call => call.span()) }
+
 pub fn Morning.has_arrived(self, flight: Size, second: Size) -> Bool {
   aircraft = @moments[second].aircraft[flight]
-  aircraft.position.cell == @flights[flight].to.cell and aircraft.phase is :on_ground | :departed(_)
+  aircraft.position.cell == @script.flights[flight].to.cell
+    and aircraft.phase is :on_ground | :departed(_)
 }
 
 // Whether every aircraft ends up at its destination.
 pub fn Morning.ends_well(self) -> Bool {
-  for flight in 0..@flights.size {
+  for flight in 0..@script.flights.size {
     if not @has_arrived(flight, @last_second()) { return false }
   }
 

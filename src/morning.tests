@@ -1,5 +1,5 @@
 import ./phrases { taxi }
-import ./radio { Span, order }
+import ./radio { order }
 
 const heron = CallSign { airline: :heron, number: 421 }
 const twin = CallSign { airline: :heron, number: 412 }

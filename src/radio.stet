@@ -4,6 +4,8 @@ import ./phrases { CallSign, Instruction, Phrase }
 // Seconds since the recording began. `end` isn't included.
 pub data Span { start: Int, end: Int }
 
+pub fn Span.has(self, second: Int) -> Bool { @start <= second < @end }
+
 pub fn Span.overlaps(self, other: Span) -> Bool { max(@start, other.start) < min(@end, other.end) }
 
 pub type Speaker = tower | crew(CallSign) | vehicle
