@@ -36,7 +36,7 @@ pub fn Morning.new(script: Script) -> Morning {
     moments.push(field)
   }
 
-  report_standoffs(field, edit air)
+  if standoff_report(field, quiet_from(air)) is some(report) { air.push(report) }
   moments.grow_to(quiet_from(air) + 1, field)
   air.sort_by(call => call.start)
   Morning { script, air, moments }
@@ -82,24 +82,16 @@ fn deliver(
   answers
 }
 
-// One crew of each pair tells the tower, once the frequency is quiet for good.
-fn report_standoffs(field: Ground, edit air: List<Transmission>) {
-  var standoffs = List<(Size, CallSign, CallSign)>()
-  for aircraft in field.aircraft {
-    :nose_to_nose(other, since) = aircraft.phase else continue
-    if not standoffs.any(known => known.1 == other) {
-      standoffs.push((since, aircraft.crew.call_sign, other))
-    }
-  }
+// The first crew that got stuck tells the tower, once the frequency is quiet for good.
+fn standoff_report(field: Ground, quiet: Size) -> Transmission? {
+  standoffs = field.aircraft.filter_map(aircraft => {
+    :nose_to_nose(other, since) = aircraft.phase else return none
+    (since, aircraft.crew.call_sign, other)
+  })
 
-  for (since, own, other) in standoffs.sorted_by(standoff => standoff.0) {
-    said: List<Phrase> = [:call_sign(own), :remark("we're nose to nose with {other}!")]
-    air.push(Transmission {
-      start: max(since, quiet_from(air)),
-      speaker: :crew(own),
-      phrases: said,
-    })
-  }
+  (since, own, other) = try standoffs.min_by(standoff => standoff.0)
+  said: List<Phrase> = [:call_sign(own), :remark("we're nose to nose with {other}!")]
+  Transmission { start: max(since, quiet), speaker: :crew(own), phrases: said }
 }
 
 pub fn Morning.last_second(self) -> Size { @moments.size - 1 }

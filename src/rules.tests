@@ -1,0 +1,190 @@
+// The rules in NOTES.md, tried on generated mornings that are far messier than the scenarios.
+import ./airport { Place, Taxiway }
+import ./correction { Correction }
+import ./morning { Flight, Morning, Script }
+import ./phrases { CallSign, Hold, Instruction }
+import ./radio { Fade, Span, Transmission }
+import ./transcript
+
+// The first three sound alike.
+const flights = [
+  Flight { call_sign: CallSign { airline: :heron, number: 421 }, from: :gate_1, to: :runway },
+  Flight { call_sign: CallSign { airline: :heron, number: 412 }, from: :cargo, to: :runway },
+  Flight {
+    call_sign: CallSign { airline: :otter, number: 421 },
+    from: :mid_exit,
+    to: :gate_2,
+    appears_at: 15,
+  },
+  Flight { call_sign: CallSign { airline: :badger, number: 7 }, from: :gate_3, to: :cargo },
+]
+
+type Who = Size where it < 4
+type Seconds = Size where it <= 24
+
+type Order =
+  | taxi(Place, Taxiway?, Taxiway?, short_of: Taxiway?)
+  | hold_position
+  | hold_short(Taxiway)
+  | give_way(Who, Taxiway)
+  | resume
+
+type Event = tower(Who, Order) | request(Who) | fade(Who) | chatter
+
+fn Order.instructions(self) -> List<Instruction> {
+  match self {
+    :taxi(place, first, second, short_of) => {
+      var given = phrases.taxi(place, [first, second].filter_map(via => via))
+      if short_of is some(taxiway) { given.push(:hold(:short_of(taxiway))) }
+      given
+    }
+    :hold_position => [:hold(:position)]
+    :hold_short(taxiway) => [:hold(:short_of(taxiway))]
+    :give_way(who, taxiway) => [:hold(:give_way(flights[who].call_sign, taxiway))]
+    :resume => [:resume]
+  }
+}
+
+// Each event begins some seconds after the one before it began, so many of them overlap.
+fn morning_of(events: [(Seconds, Event)]) -> Morning {
+  var script = Script { flights: copy flights[..], calls: [] }, start: Size = 0
+  for (wait, event) in events {
+    start += wait
+    match event {
+      :tower(who, order) =>
+        script.calls.push(radio.order(start, flights[who].call_sign, order.instructions()))
+      :request(who) => script.calls.push(Transmission {
+        start,
+        speaker: :crew(flights[who].call_sign),
+        phrases: [:request_taxi],
+      })
+      :fade(who) => script.fades.push(Fade {
+        crew: flights[who].call_sign,
+        span: Span { start, end: start + 1 },
+      })
+      :chatter =>
+        script.calls.push(Transmission { start, speaker: :vehicle, phrases: [:remark("ahem")] })
+    }
+  }
+
+  Morning.new(script)
+}
+
+// Whether a reader of the transcript would see nothing wrong: the only answer to the call repeats
+// it word for word, with the right call sign.
+fn looks_clean(lines: [transcript.Line], call: Transmission) -> Bool {
+  order = lines.first_where(line => line.span == call.span() and line.voice() == "TOWER")
+    else panic("a call is missing from the transcript")
+  (call_sign, some(words)) = order.text().cut_text(", ") else return false
+  answers = lines.filter(line => line.span.start == call.end() and line.voice() == "pilot")
+  answers.map(line => line.text()) == ["{words}, {call_sign}"]
+}
+
+// Whether, as the call ended, the crew that it was for took all of it up, and no other crew any.
+fn was_understood(morning: Morning, call: Transmission) -> Bool {
+  for index, aircraft in morning.moments[call.end()].aircraft {
+    (before, after) =
+      (morning.moments[call.end() - 1].aircraft[index].crew.plan, aircraft.crew.plan)
+    if call.addressee() != aircraft.crew.call_sign {
+      is_same_route = before.route.last_items(after.route.size) == after.route
+      is_same_hold = after.hold is none or after.hold == before.hold
+      if after.destination != before.destination or not is_same_route or not is_same_hold {
+        return false
+      }
+
+      continue
+    }
+
+    var path: List<airport.Cell> = [aircraft.position.behind(), aircraft.position.cell]
+    path.extend(after.route)
+    is_followed = call.phrases.all(phrase => match phrase {
+      :instruction(:taxi_to(place)) => path.last() == place.cell
+      :instruction(:via(taxiway)) => airport.taxiways_along(path).has(taxiway)
+      :instruction(:hold(hold)) => after.hold == hold
+      :instruction(:resume) => after.hold is none
+      else => true
+    })
+
+    if not is_followed { return false }
+  }
+
+  true
+}
+
+test "every misunderstanding leaves a clue in the transcript" (events: [(Seconds, Event); 12]) {
+  morning = morning_of(events)
+  lines = transcript.lines(morning.air)
+  for call in morning.air {
+    if call.speaker is :tower and not was_understood(morning, call) {
+      expect not looks_clean(lines, call)
+    }
+  }
+}
+
+test "an order that nothing disturbs is understood, and looks it" (who: Who, place: Place) {
+  morning = morning_of([(20, :tower(who, :taxi(place, none, none, :bravo)))])
+  expect was_understood(morning, morning.air[0])
+  expect looks_clean(transcript.lines(morning.air), morning.air[0])
+}
+
+test "aircraft stay on the pavement, and never reverse, jump or swap" (
+  events: [(Seconds, Event); 12],
+) {
+  morning = morning_of(events)
+  for second in 1..=morning.last_second() {
+    (before, after) = (morning.moments[second - 1].aircraft, morning.moments[second].aircraft)
+    for index in 0..flights.size {
+      (from, to) = (before[index].position.cell, after[index].position.cell)
+      expect airport.is_paved(to) and (to.x - from.x).abs() + (to.y - from.y).abs() <= 1
+      for other in 0..index {
+        expect from == to or not (before[other].is_at(to) and after[other].is_at(from))
+      }
+    }
+  }
+
+  for index in 0..flights.size {
+    trail = morning.trail(index, morning.last_second())
+    for step in 2..trail.size { expect trail[step] != trail[step - 2] }
+  }
+}
+
+test "a correction leaves the past alone, and nobody steps on it" (
+  events: [(Seconds, Event); 12],
+  who: Who,
+  order: Order,
+) {
+  original = morning_of(events)
+  for gap in transcript.lines(original.air).filter(line => line.speaker is none) {
+    fix = Correction {
+      start: gap.span.start,
+      to: flights[who].call_sign,
+      instructions: order.instructions(),
+    }
+
+    if gap.span.start + fix.seconds_needed() > gap.span.end {
+      expect correction.replay(original, fix) fails :too_long(_, _)
+      continue
+    }
+
+    replayed = correction.replay(original, fix)
+    expect replayed.moments[..fix.start] == original.moments[..fix.start]
+    earlier = original.air.filter(call => call.start < fix.start)
+    expect replayed.air[..earlier.size + 1] == earlier + [fix.call()]
+    expect not radio.is_stepped_on(replayed.air, earlier.size, fix.call().span())
+  }
+}
+
+// A call in the gap between two reports would have pushed the first one later, changing the past.
+test "there's no gap to call in after a standoff has been reported" {
+  morning = morning_of([
+    (0, :tower(1, :taxi(:gate_2, :alpha, none, none))),
+    (10, :tower(3, :taxi(:cargo, :alpha, none, none))),
+    (10, :tower(0, :taxi(:cargo, :charlie, none, none))),
+    (10, :tower(2, :taxi(:gate_1, :charlie, none, none))),
+  ])
+  expect morning.moments[morning.last_second()].aircraft.all(
+    stuck => stuck.phase is :nose_to_nose(_, _)
+  )
+  lines = transcript.lines(morning.air)
+  expect lines.find_where(line => line.text().contains("nose to nose")) == lines.size - 1
+}
