@@ -1,0 +1,53 @@
+import ./morning { Morning }
+import ./transcript
+
+test "left alone, each morning ends with just two aircraft nose to nose" {
+  original = Morning.new(all[each(0..all.size)].script)
+  ending = original.moments[original.last_second()]
+  expect ending.aircraft.count(aircraft => aircraft.phase is :nose_to_nose(_, _)) == 2
+  expect not original.ends_well()
+}
+
+test "each solution fits a gap, and gets every aircraft to its destination" {
+  scenario = all[each(0..all.size)]
+  mended = correction.replay(Morning.new(scenario.script), scenario.solution)
+  expect mended.ends_well()
+  for index, flight in scenario.script.flights {
+    expect mended.trail(index, mended.last_second()).last() == flight.to.cell
+  }
+}
+
+// With nobody else talking, nothing is stepped on, and no crew is waiting for a route.
+test "the tower's orders were sound, so the radio is to blame" {
+  script = all[each(0..all.size)].script
+  orders = script.calls.filter(call => call.speaker is :tower)
+  expect Morning.new(Script { flights: script.flights, calls: orders }).ends_well()
+}
+
+fn transcript_of(title: Str) -> Text {
+  scenario = all.first_where(candidate => candidate.title == title) else panic("no such scenario")
+  transcript.lines(Morning.new(scenario.script).air).map(line => line.text()).join("\n")
+}
+
+test "First Light's clue is a readback that's a word short" {
+  expect transcript_of("First Light").contains("""
+    Otter 8, taxi to Runway 9 via Alpha, Charlie, Bravo
+    taxi to Runway 9 via Alpha, Bravo, Otter 8
+    """)
+}
+
+test "Stepped On's clue is an overlap" {
+  expect transcript_of("Stepped On").contains("""
+    Petrel 305, taxi to Cargo via Alpha, [give way to Badger 7 at Delta]
+    ▒▒▒▒▒▒▒▒▒▒▒▒
+    taxi to Cargo via Alpha, Petrel 305
+    """)
+}
+
+test "Two Herons' clue is a second readback, with the other call sign" {
+  expect transcript_of("Two Herons").contains("""
+    Heron 421, taxi to Gate 1 via Bravo, Delta, Alpha
+    taxi to Gate 1 ▒▒▒▒ ▒▒▒▒ ▒▒▒▒ ▒▒▒▒▒▒▒▒
+    ▒▒▒▒▒▒▒▒ ▒▒▒▒ ▒▒▒▒ ▒▒▒▒ Heron 412
+    """)
+}
