@@ -51,3 +51,26 @@ test "Two Herons' clue is a second readback, with the other call sign" {
     ▒▒▒▒▒▒▒▒ ▒▒▒▒ ▒▒▒▒ ▒▒▒▒ Heron 412
     """)
 }
+
+test "No Answer's clue is an order with no readback" {
+  expect transcript_of("No Answer").contains("""
+    [Petrel 305], taxi to Cargo via Delta, Foxtrot
+    quiet for 6 s
+    Puffin 60, taxi to Gate 2
+    """)
+}
+
+test "Say Again, Tower's clue is a question from nobody" {
+  expect transcript_of("Say Again, Tower").contains("""
+    Badger 7, taxi to Cargo via Bravo, Foxtrot, Alpha
+    say again, Tower ▒▒▒▒▒▒▒▒
+    """)
+}
+
+test "Rush Hour has two short readbacks, and only the first matters" {
+  expect transcript_of("Rush Hour").contains("\ntaxi to Gate 1 via Bravo, Alpha, Heron 421")
+  expect transcript_of("Rush Hour").contains("\ntaxi to Cargo via Delta, Foxtrot, Alpha, Otter 8")
+  var script = rush_hour().script
+  script.fades.retain(lost => lost.crew != heron)
+  expect Morning.new(script).ends_well()
+}
