@@ -1,5 +1,7 @@
 // The screen on which a scenario is played, and its keys.
 import extra/term_ui as ui
+import ./comparison
+import ./desk_view
 import ./game { Game }
 import ./map_view
 import ./palette
@@ -11,10 +13,16 @@ const playback_second = 125ms
 
 pub fn show(edit game: Game) {
   title_bar(game)
-  ui.canvas(height: :fixed(map_view.rows), (edit frame) => {
-    map_view.draw(edit frame, game.morning(), game.now, game.followed, [])
+  ui.row(height: :fixed(map_view.rows), () => {
+    ui.canvas(width: :fixed(map_view.columns), (edit frame) => {
+      sent_along = comparison.ordered_route(game.morning(), game.followed, game.now) else []
+      map_view.draw(edit frame, game.morning(), game.now, game.followed, sent_along)
+    })
+
+    ui.column(width: :fill, () => desk_view.flight_strips(game))
   })
 
+  desk_view.comparison_desk(game)
   radio_view.show(game)
   stepping_keys(edit game)
 }

@@ -52,3 +52,11 @@ test "space plays and pauses, and playing stops at the end" {
   _ = player.press(" ")
   expect player.watch(100).lines()[0].ends_with("  1:17")
 }
+
+test "the desk compares the flight that a line names, or the one that's picked by number" {
+  var player = Player.new()
+  expect player.press("").contains("Went       from East exit via Bravo, Delta")
+  expect player.press(up + up).contains("Read back  taxi to Runway 9 via Alpha, Bravo, Otter 8")
+  expect player.press("1").contains("►1 Heron 421  for Gate 2")
+  expect player.press("3").contains("►1 Heron 421  for Gate 2")
+}

@@ -1,0 +1,95 @@
+// What one flight was ordered to do, what its crew read back, and where it went.
+import ./airport { Cell, Place }
+import ./ground { Aircraft }
+import ./morning { Morning }
+import ./phrases { CallSign }
+import ./radio { Transmission }
+import ./transcript { Piece }
+
+pub data Comparison { ordered: List<Piece>, read_back: List<Piece>, went: Text }
+
+// Compares the flight's latest order. Its readback is included from the moment the order begins.
+pub fn compare(morning: Morning, flight: Size, now: Size) -> Comparison {
+  (air, call_sign) = (morning.air[..], morning.script.flights[flight].call_sign)
+  order = air.find_last_where(call => {
+    is_order_to(call, call_sign, now) and not phrases.instructions_in(call.phrases).is_empty()
+  })
+
+  due = if order is some(index) { air[index].end() } else { 0 }
+  answer = air.find_last_where(call => {
+    call.speaker == :crew(call_sign)
+      and call.phrases.last() is some(:call_sign(_))
+      and due <= call.start <= max(due, now)
+  })
+
+  Comparison {
+    // The call sign and its comma are left off, so that the words line up with the readback's.
+    ordered: if order is some(index) { copy transcript.recorded(air, index)[2..] } else { [] },
+    read_back: if answer is some(index) { transcript.recorded(air, index) } else { [] },
+    went: journey(morning.trail(flight, now)),
+  }
+}
+
+fn is_order_to(call: Transmission, call_sign: CallSign, now: Size) -> Bool {
+  call.start <= now and call.addressee() == call_sign
+}
+
+fn place_at(spot: Cell) -> Place? { Place.all.first_where(place => place.cell == spot) }
+
+fn journey(trail: [Cell]) -> Text {
+  if trail.size < 2 { return "nowhere yet" }
+  origin = place_at(trail[0]) else panic("a flight began at no place")
+  var text = "from {origin.title}"
+  taxiways = airport.taxiways_along(trail).map(taxiway => taxiway.title)
+  if not taxiways.is_empty() { text += " via {taxiways.join(", ")}" }
+  if place_at(trail[trail.size - 1]) is some(place) { text += " to {place.title}" }
+  text
+}
+
+// The way that the flight's latest route would have taken it, if every word had been heard.
+pub fn ordered_route(morning: Morning, flight: Size, now: Size) -> List<Cell>? {
+  order = try morning.air.last_where(call => {
+    is_order_to(call, morning.script.flights[flight].call_sign, now)
+      and call.phrases.any(phrase => phrase is :instruction(:taxi_to(_)))
+  })
+
+  route_given(morning, flight, order)
+}
+
+// The route in this order, from where the flight is as it ends. It's none if it can't be followed.
+pub fn route_given(morning: Morning, flight: Size, order: Transmission) -> List<Cell>? {
+  instructions = phrases.instructions_in(order.phrases)
+  position = morning.moments[min(order.end(), morning.last_second())].aircraft[flight].position
+  airport.route(
+    position,
+    try phrases.destination_in(instructions),
+    phrases.taxiways_in(instructions),
+  )
+}
+
+// What the flight is doing, in a few words.
+pub fn status(morning: Morning, flight: Size, now: Size) -> Text {
+  all = morning.moments[now].aircraft
+  match all[flight].phase {
+    :landing(_) => "landing"
+    :departed(_) => "departed"
+    :nose_to_nose(other, _) => "facing {other}"
+    :on_ground => taxiing_status(all[flight], all)
+  }
+}
+
+fn taxiing_status(aircraft: Aircraft, all: [Aircraft]) -> Text {
+  plan = aircraft.crew.plan
+  destination = plan.destination else return "waiting for a route"
+  if plan.route.is_empty() { return "parked at {destination.title}" }
+  if aircraft.crew.next_cell(aircraft.position.cell) is some(next) {
+    ahead = all.first_where(other => other.is_at(next)) else return "taxiing"
+    return "{ahead.crew.call_sign} is just ahead"
+  }
+
+  match plan.hold else panic("a crew with a route has stopped without a hold") {
+    :position => "holding position"
+    :short_of(taxiway) => "holding short of {taxiway.title}"
+    :give_way(traffic, _) => "waiting for {traffic}"
+  }
+}
