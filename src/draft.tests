@@ -1,0 +1,32 @@
+const heron = CallSign { airline: :heron, number: 421 }
+const otter = CallSign { airline: :otter, number: 8 }
+
+// Returns none if one of the keys isn't on offer.
+fn typed(keys: Str) -> Draft? {
+  var draft = Draft.crew
+  for key in keys.chars {
+    draft = (try draft.choices([heron, otter]).first_where(choice => choice.key == key)).next
+  }
+
+  draft
+}
+
+fn words_of(keys: Str) -> Text { (typed(keys) else panic("a key isn't on offer")).words() }
+
+test "each kind of call takes a few keys" {
+  expect words_of("2tracb") == "Otter 8, taxi to Runway 9 via Alpha, Charlie, Bravo"
+  expect words_of("1t3") == "Heron 421, taxi to Gate 3"
+  expect words_of("1g2d") == "Heron 421, give way to Otter 8 at Delta"
+  expect words_of("1se") == "Heron 421, hold short of Echo"
+  expect words_of("2p") == "Otter 8, hold position"
+  expect words_of("2c") == "Otter 8, continue taxi"
+}
+
+test "a crew can't give way to itself, and a taxiway can't follow itself" {
+  expect typed(each("1g1", "1traa", "3")) is none
+}
+
+test "half a call isn't a correction" {
+  draft = typed(each("", "1", "1t", "1s", "1g", "1g2")) else panic("a key isn't on offer")
+  expect draft.correction(0) is none and draft.words().ends_with("…")
+}
