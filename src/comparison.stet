@@ -84,7 +84,7 @@ fn taxiing_status(aircraft: Aircraft, all: [Aircraft]) -> Text {
   if plan.route.is_empty() { return "parked at {destination.title}" }
   if aircraft.crew.next_cell(aircraft.position.cell) is some(next) {
     ahead = all.first_where(other => other.is_at(next)) else return "taxiing"
-    return "{ahead.crew.call_sign} is just ahead"
+    return "held up by {ahead.crew.call_sign}"
   }
 
   match plan.hold else panic("a crew with a route has stopped without a hold") {

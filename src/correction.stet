@@ -12,6 +12,8 @@ pub fn Correction.call(self) -> Transmission { radio.order(@start, @to, @instruc
 // The readback has the same phrases as the call, so it takes as long again.
 pub fn Correction.seconds_needed(self) -> Int { 2 * @call().seconds() }
 
+pub fn Correction.span(self) -> Span { Span { start: @start, end: @start + @seconds_needed() } }
+
 // The morning with the correction in it. Fails with a Refusal if it doesn't fit.
 pub fn replay(original: Morning, correction: Correction) -> Morning {
   // Neither the call nor the time that's left for its readback overlaps anything on the recording.

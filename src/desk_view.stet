@@ -2,10 +2,13 @@
 import extra/term_ui as ui
 import extra/tui { Run, Style }
 import ./comparison
+import ./correction { Correction, Refusal }
+import ./draft { Draft }
 import ./game { Game }
 import ./palette
 import ./radio_view
 import ./transcript { Piece }
+import ./phrases
 
 const desk_rows = 3
 
@@ -60,4 +63,55 @@ fn labeled_row(game: Game, label: Str, pieces: [Piece]) {
   var runs: List<Run> = [Run { text: label.pad_end(13), style: palette.faint }]
   if pieces.is_empty() { runs.push(Run { text: "nothing", style: palette.faint }) }
   ui.styled_text(runs + radio_view.runs_of(game, pieces), wraps: false)
+}
+
+pub fn draft_desk(game: Game, current: Draft) {
+  desk("Your call, at {transcript.clock(game.now)}", palette.strong, () => {
+    ui.label("“{current.words()}”", style: palette.strong)
+    var offered = List<Run>()
+    if current is :route(_, _, _) { offered.push(Run { text: "via  ", style: palette.faint }) }
+    for choice in game.choices() {
+      offered.push(Run { text: "{choice.key}", style: palette.reversed(palette.strong) })
+      offered.push(Run { text: " {choice.label}  " })
+    }
+
+    ui.column(height: :fixed(1), () => ui.styled_text(offered, wraps: false))
+    if game.drafted() is some(call) { readiness(game, call) }
+  })
+}
+
+fn readiness(game: Game, call: Correction) {
+  if call.refusal_in(game.morning()) is some(refusal) {
+    return ui.label(explanation(refusal), style: palette.alarm)
+  }
+
+  has_route = phrases.destination_in(call.instructions) is not none
+  if has_route and comparison.route_given(game.morning(), game.followed, call.call()) is none {
+    return ui.label("They can't get there that way, from where they'll be.", style: palette.alarm)
+  }
+
+  ui.label("It fits: {call.seconds_needed()} s with the readback.", style: palette.success)
+}
+
+pub fn explanation(refusal: Refusal) -> Text {
+  match refusal {
+    :frequency_busy => "Someone is talking. Step to a quiet moment to make your call."
+    :too_late => "It's too late now. Rewind to a quiet moment to make your call."
+    :too_long(needed, free) =>
+      "Too long: {needed} s with the readback, and this gap has {free} s left."
+  }
+}
+
+pub fn verdict_desk(game: Game) {
+  if game.is_won() {
+    return desk("Everyone got there", palette.success, () => ui.text(game.scenario.findings))
+  }
+
+  var stranded = List<Text>()
+  for index, flight in game.scenario.script.flights {
+    if game.morning().has_arrived(index, game.now) { continue }
+    stranded.push("{flight.call_sign} is {comparison.status(game.morning(), index, game.now)}.")
+  }
+
+  desk("That didn't do it", palette.alarm, () => ui.text(stranded.join(" ")))
 }

@@ -1,12 +1,21 @@
 // One scenario being played. It knows nothing about the screen or the keys.
+import ./correction { Correction, Refusal }
+import ./draft { Choice, Draft }
 import ./morning { Morning }
 import ./phrases { CallSign }
 import ./scenarios { Scenario }
 import ./transcript
 
+pub type Mode =
+  | investigating
+  | drafting(draft: Draft, earlier: List<Draft>)  // the clock stands still until it's sent
+  | replaying(sent: Correction, morning: Frozen<Morning>)
+
 pub type Game {
   pub readonly scenario: Frozen<Scenario>,
+  // Every correction is made to this, so a replay never has more than one.
   original: Frozen<Morning>,
+  pub readonly mode: Mode = :investigating,
   pub readonly now: Size = 0,
   // The flight whose trail is on the map.
   pub readonly followed: Size = 0,
@@ -24,7 +33,9 @@ pub fn Game.new(scenario: Scenario) -> Game {
   game
 }
 
-pub fn Game.morning(self) -> Frozen<Morning> { @original }
+pub fn Game.morning(self) -> Frozen<Morning> {
+  if @mode is :replaying(_, replayed) { replayed } else { @original }
+}
 
 pub fn Game.lines(self) -> List<transcript.Line> { transcript.lines(@morning().air) }
 
@@ -72,3 +83,50 @@ pub fn Game.play_one_second(edit self) {
   @go_to(@now + 1)
   @is_playing = not @is_at_end()
 }
+
+// Fails with a Refusal unless this second is in a gap.
+pub fn Game.begin_call(edit self) {
+  @is_playing = false
+  if correction.refusal(@original.busy_spans(), @now, 1) is some(reason) { fail reason }
+  @mode = :drafting(:crew, [])
+}
+
+pub fn Game.choices(self) -> List<Choice> {
+  :drafting(current, _) = @mode else return []
+  current.choices(@scenario.script.flights.map(flight => flight.call_sign))
+}
+
+pub fn Game.choose(edit self, choice: Choice) {
+  :drafting(current, earlier) = @mode else return
+  @mode = :drafting(choice.next, earlier + [current])
+  if choice.next is :instruction(called) { @followed = @flight_called(called) }
+}
+
+pub fn Game.undo_choice(edit self) {
+  :drafting(_, earlier) = @mode else return
+  previous = earlier.last() else return @take_back_call()
+  @mode = :drafting(copy previous, copy earlier[..earlier.size - 1])
+}
+
+// The call that's being drafted, once it's a whole one.
+pub fn Game.drafted(self) -> Correction? {
+  if @mode is :drafting(current, _) { current.correction(@now) } else { none }
+}
+
+// A call that's unfinished or doesn't fit stays a draft.
+pub fn Game.send_call(edit self) {
+  call = @drafted() else return
+  replayed = correction.replay(@original, call) catch Refusal(_) { return }
+  @mode = :replaying(call, Frozen.of(replayed))
+  @is_playing = true
+}
+
+// Goes back to the recording, at the second of the call, whether or not that was sent.
+pub fn Game.take_back_call(edit self) {
+  if @mode is :replaying(sent, _) { @go_to(sent.start) }
+  @mode = :investigating
+}
+
+pub fn Game.has_verdict(self) -> Bool { @mode is :replaying(_, _) and @is_at_end() }
+
+pub fn Game.is_won(self) -> Bool { @has_verdict() and @morning().ends_well() }

@@ -1,8 +1,12 @@
 // The screen on which a scenario is played, and its keys.
 import extra/term_ui as ui
+import ./airport { Cell }
+import ./app { Notice }
 import ./comparison
 import ./desk_view
+import ./draft
 import ./game { Game }
+import ./key_bar
 import ./map_view
 import ./palette
 import ./radio_view
@@ -11,20 +15,40 @@ import ./transcript
 // How long a second of the morning takes to play.
 const playback_second = 125ms
 
-pub fn show(edit game: Game) {
+// A key may set `notice`, for the caller to show in a dialog.
+pub fn show(edit game: Game, edit notice: Notice?) {
   title_bar(game)
   ui.row(height: :fixed(map_view.rows), () => {
     ui.canvas(width: :fixed(map_view.columns), (edit frame) => {
-      sent_along = comparison.ordered_route(game.morning(), game.followed, game.now) else []
-      map_view.draw(edit frame, game.morning(), game.now, game.followed, sent_along)
+      map_view.draw(edit frame, game.morning(), game.now, game.followed, dotted_route(game) else [])
     })
 
     ui.column(width: :fill, () => desk_view.flight_strips(game))
   })
 
-  desk_view.comparison_desk(game)
+  if game.mode is :drafting(current, _) {
+    desk_view.draft_desk(game, current)
+  } else if game.has_verdict() {
+    desk_view.verdict_desk(game)
+  } else {
+    desk_view.comparison_desk(game)
+  }
+
   radio_view.show(game)
-  stepping_keys(edit game)
+  match game.mode {
+    :investigating => investigating_keys(edit game, edit notice)
+    :drafting(_, _) => drafting_keys(edit game)
+    :replaying(_, _) => replaying_keys(edit game)
+  }
+}
+
+// A route that's being drafted takes the place of the one that the tower gave.
+fn dotted_route(game: Game) -> List<Cell>? {
+  if game.drafted() is some(call) and game.mode is :drafting(:route(_, _, _), _) {
+    comparison.route_given(game.morning(), game.followed, call.call())
+  } else {
+    comparison.ordered_route(game.morning(), game.followed, game.now)
+  }
 }
 
 fn title_bar(game: Game) {
@@ -34,6 +58,38 @@ fn title_bar(game: Game) {
     frame.put(0, 0, " Marrow Fen Airport: {game.scenario.title}".pad_end(frame.columns), style)
     frame.put(frame.columns - state.char_count(), 0, state, style)
   })
+}
+
+fn investigating_keys(edit game: Game, edit notice: Notice?) {
+  key_bar.show([("↑↓", "line"), ("←→", "second"), ("Space", "play"), ("Enter", "call")])
+  stepping_keys(edit game)
+  if ui.is_pressed(:enter) {
+    game.begin_call() catch refusal {
+      notice = Notice { title: "Not now", text: desk_view.explanation(refusal) }
+    }
+  }
+}
+
+fn drafting_keys(edit game: Game) {
+  key_bar.show([("Enter", "transmit"), ("Backspace", "undo"), ("Esc", "cancel")])
+  for choice in game.choices() {
+    if ui.is_pressed(:char(choice.key)) { game.choose(choice) }
+  }
+
+  if ui.is_pressed(:enter) { game.send_call() }
+  if ui.is_pressed(:backspace) { game.undo_choice() }
+  if ui.is_pressed(:escape) { game.take_back_call() }
+}
+
+fn replaying_keys(edit game: Game) {
+  key_bar.show([
+    ("r", "rewind and try again"),
+    ("Space", "play"),
+    ("End", "skip"),
+    ("↑↓←→", "step"),
+  ])
+  stepping_keys(edit game)
+  if ui.is_pressed(:char('r')) { game.take_back_call() }
 }
 
 fn stepping_keys(edit game: Game) {
@@ -46,6 +102,6 @@ fn stepping_keys(edit game: Game) {
   if ui.is_pressed(:char(' ')) { game.play_or_pause() }
   if game.is_playing and ui.every("playback", playback_second) { game.play_one_second() }
   for flight in 0..game.scenario.script.flights.size {
-    if ui.is_pressed(:char(Char(u8('1' + flight)))) { game.follow(flight) }
+    if ui.is_pressed(:char(draft.flight_key(flight))) { game.follow(flight) }
   }
 }

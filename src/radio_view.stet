@@ -21,13 +21,27 @@ fn window_start(center: Int, size: Int, total: Int) -> Int {
   (center - size / 2).clamp(0, max(total - size, 0))
 }
 
+// A replay doesn't give away how it ends.
+fn last_shown_second(game: Game) -> Size {
+  if game.mode is :replaying(_, _) { game.now } else { game.morning().last_second() }
+}
+
 fn draw_strip(edit frame: Frame, game: Game) {
   morning = game.morning()
   first = window_start(game.now, frame.columns - strip_label.size, morning.moments.size)
   frame.put(0, 0, strip_label, palette.strong)
-  for second in first..morning.moments.size {
+  for second in first..=last_shown_second(game) {
     (mark, style) = if second == game.now {
       ("┃", palette.strong)
+    } else if game.drafted() is some(call) and call.span().has(second) {
+      (
+        "█",
+        if morning.busy_spans().any(span => span.has(second)) {
+          palette.alarm
+        } else {
+          palette.success
+        },
+      )
     } else {
       activity(morning.air, second)
     }
@@ -46,7 +60,7 @@ fn activity(air: [Transmission], second: Int) -> (Str, Style) {
 }
 
 fn draw_transcript(edit frame: Frame, game: Game) {
-  lines = game.lines()
+  lines = game.lines().filter(line => line.span.start <= last_shown_second(game))
   current = transcript.line_at(lines, game.now)
   var rows = List<List<Run>>(), current_row = 0
   for index, line in lines {
@@ -71,10 +85,9 @@ fn rows_of(game: Game, line: Line, is_current: Bool, columns: Size) -> List<List
     (" ", palette.faint)
   }
 
-  heading = Run {
-    text: "{cursor} {transcript.clock(line.span.start)} {line.voice().pad_end(5)} ",
-    style,
-  }
+  is_players = game.mode is :replaying(sent, _) and sent.start == line.span.start
+  voice = if is_players { "YOU" } else { line.voice() }
+  heading = Run { text: "{cursor} {transcript.clock(line.span.start)} {voice.pad_end(5)} ", style }
 
   var rows = tui.wrap(words, max(columns - words_column, 1))
   for index in 0..rows.size {

@@ -5,6 +5,9 @@ const down = "\x1b[B"
 const right = "\x1b[C"
 const left = "\x1b[D"
 const home = "\x1b[H"
+const enter = "\r"
+const escape = "\x1b"
+const backspace = "\x7f"
 const end = "\x1b[F"
 
 type Player { app: App, session: ui.Session }
@@ -13,7 +16,7 @@ fn Player.new() -> Player { Player { app: App.new(), session: ui.Session.new((80
 
 // Returns the text on the screen after these keys.
 fn Player.press(edit self, keys: Str) -> Text {
-  @session.send_keys(keys)
+  @session.send_keys(keys, uses_alt: false)
   edit app = @app
   @session.render((edit provider) => with ui.View = edit provider { show(edit app) }).text()
 }
@@ -59,4 +62,45 @@ test "the desk compares the flight that a line names, or the one that's picked b
   expect player.press(up + up).contains("Read back  taxi to Runway 9 via Alpha, Bravo, Otter 8")
   expect player.press("1").contains("►1 Heron 421  for Gate 2")
   expect player.press("3").contains("►1 Heron 421  for Gate 2")
+}
+
+test "a call can't begin while someone is talking, or after the standoff's report" {
+  var player = Player.new()
+  expect player.press(enter).contains("Someone is talking.")
+  expect player.press(enter + end + enter).contains("It's too late now.")
+}
+
+test "a good call replays the rest of the morning, and then the findings are shown" {
+  var player = Player.new()
+  expect player.press(up + enter + "2trc").contains("It fits: 10 s with the readback.")
+  screen = player.press(enter)
+  expect screen.contains("► 0:36 YOU    Otter 8, taxi to Runway 9 via Charlie")
+  expect not screen.contains("0:41") and not screen.contains("Everyone got there")
+  expect player.watch(5).contains("► 0:41 pilot  taxi to Runway 9 via Charlie, Otter 8")
+  ending = player.watch(100)
+  expect ending.contains("Everyone got there") and ending.contains("dropped the word Charlie")
+}
+
+test "a call that's too long for its gap isn't sent, until it's shortened" {
+  var player = Player.new()
+  screen = player.press(left.repeat(11) + enter + "2trcb" + enter)
+  expect screen.contains("Too long: 12 s with the readback, and this gap has 11 s left.")
+  expect player.press(backspace + enter + end).contains("Everyone got there")
+}
+
+test "a bad call says who's stranded, and the next call replaces it" {
+  var player = Player.new()
+  expect player.press(up + enter + "2p" + enter + end).contains("Otter 8 is holding position.")
+  expect player.press("r").contains("► 0:36        · · · quiet for 36 s")
+
+  // If the hold were still there, releasing it this late would keep the two apart.
+  screen = player.press(right.repeat(30) + enter + "2c" + enter + end)
+  expect screen.contains("Heron 421 is facing Otter 8.") and not screen.contains("hold position")
+}
+
+test "a draft warns of an impossible route, and can be undone or canceled" {
+  var player = Player.new()
+  expect player.press(up + enter + "2trcf").contains("They can't get there that way")
+  expect player.press(backspace.repeat(3)).contains("“Otter 8, taxi to …”")
+  expect not player.press(each(backspace.repeat(3), escape)).contains("Your call")
 }
