@@ -4,11 +4,7 @@ fn recording(scenario: Size) -> Morning { Morning.new(scenarios.all[scenario].sc
 
 fn rows(scenario: Size, flight: Size, now: Size) -> List<Text> {
   compared = compare(recording(scenario), flight, now)
-  [
-    compared.ordered.map(piece => piece.text).join(""),
-    compared.read_back.map(piece => piece.text).join(""),
-    compared.went,
-  ]
+  [transcript.text_of(compared.ordered), transcript.text_of(compared.read_back), compared.went]
 }
 
 test "a dropped word shows in all three rows" {

@@ -103,7 +103,7 @@ pub fn explanation(refusal: Refusal) -> Text {
 }
 
 pub fn verdict_desk(game: Game) {
-  if game.is_won() {
+  if game.morning().ends_well() {
     return desk("Everyone got there", palette.success, () => ui.text(game.scenario.findings))
   }
 

@@ -20,6 +20,9 @@ pub type Game {
   // The flight whose trail is on the map.
   pub readonly followed: Size = 0,
   pub readonly is_playing: Bool = false,
+  // Whether any call so far has got everyone there, even one that was taken back.
+  pub readonly was_ever_won: Bool = false,
+  hints_given: Size = 0,
 }
 
 // It begins at the last call on the recording, which reports the standoff.
@@ -117,6 +120,7 @@ pub fn Game.drafted(self) -> Correction? {
 pub fn Game.send_call(edit self) {
   call = @drafted() else return
   replayed = correction.replay(@original, call) catch Refusal(_) { return }
+  if replayed.ends_well() { @was_ever_won = true }
   @mode = :replaying(call, Frozen.of(replayed))
   @is_playing = true
 }
@@ -130,3 +134,12 @@ pub fn Game.take_back_call(edit self) {
 pub fn Game.has_verdict(self) -> Bool { @mode is :replaying(_, _) and @is_at_end() }
 
 pub fn Game.is_won(self) -> Bool { @has_verdict() and @morning().ends_well() }
+
+// Returns the hints so far, with one more. The last is a call that works.
+pub fn Game.ask_for_hint(edit self) -> Text {
+  solution = @scenario.solution
+  words = transcript.text_of(transcript.recorded([solution.call()], 0))
+  hints = @scenario.hints + ["At {transcript.clock(solution.start)}, say “{words}”."]
+  @hints_given = min(@hints_given + 1, hints.size)
+  hints[..@hints_given].join("\n\n")
+}

@@ -35,6 +35,10 @@ pub fn show(edit game: Game, edit notice: Notice?) {
   }
 
   radio_view.show(game)
+  if game.is_playing and notice is none and ui.every("playback", playback_second) {
+    game.play_one_second()
+  }
+
   match game.mode {
     :investigating => investigating_keys(edit game, edit notice)
     :drafting(_, _) => drafting_keys(edit game)
@@ -61,8 +65,21 @@ fn title_bar(game: Game) {
 }
 
 fn investigating_keys(edit game: Game, edit notice: Notice?) {
-  key_bar.show([("↑↓", "line"), ("←→", "second"), ("Space", "play"), ("Enter", "call")])
+  key_bar.show([
+    ("↑↓", "line"),
+    ("←→", "second"),
+    ("Space", "play"),
+    ("Enter", "call"),
+    ("h", "hint"),
+    ("?", "help"),
+    ("Esc", "menu"),
+    ("q", "quit"),
+  ])
   stepping_keys(edit game)
+  if ui.is_pressed(:char('h')) {
+    notice = Notice { title: "Hints", text: game.ask_for_hint() }
+  }
+
   if ui.is_pressed(:enter) {
     game.begin_call() catch refusal {
       notice = Notice { title: "Not now", text: desk_view.explanation(refusal) }
@@ -83,10 +100,12 @@ fn drafting_keys(edit game: Game) {
 
 fn replaying_keys(edit game: Game) {
   key_bar.show([
-    ("r", "rewind and try again"),
+    if game.is_won() { ("Enter", "next morning") } else { ("End", "skip") },
+    ("r", "try again"),
     ("Space", "play"),
-    ("End", "skip"),
     ("↑↓←→", "step"),
+    ("Esc", "menu"),
+    ("q", "quit"),
   ])
   stepping_keys(edit game)
   if ui.is_pressed(:char('r')) { game.take_back_call() }
@@ -100,7 +119,6 @@ fn stepping_keys(edit game: Game) {
   if ui.is_pressed(:home) { game.go_to(0) }
   if ui.is_pressed(:end) { game.go_to(game.morning().last_second()) }
   if ui.is_pressed(:char(' ')) { game.play_or_pause() }
-  if game.is_playing and ui.every("playback", playback_second) { game.play_one_second() }
   for flight in 0..game.scenario.script.flights.size {
     if ui.is_pressed(:char(draft.flight_key(flight))) { game.follow(flight) }
   }

@@ -60,7 +60,9 @@ fn separator(before: Piece, after: Piece) -> Text {
   if is_noise or after.text.trim_prefix("[").starts_with("via ") { " " } else { ", " }
 }
 
-pub fn Line.text(self) -> Text { @pieces.map(piece => piece.text).join("") }
+pub fn text_of(pieces: [Piece]) -> Text { pieces.map(piece => piece.text).join("") }
+
+pub fn Line.text(self) -> Text { text_of(@pieces) }
 
 // The recording doesn't say which crew is talking. The player has to go by the call sign.
 pub fn Line.voice(self) -> Str {

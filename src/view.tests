@@ -1,4 +1,5 @@
 // These tests play the game by its keys, with no terminal.
+import ./scenarios
 
 const up = "\x1b[A"
 const down = "\x1b[B"
@@ -13,6 +14,12 @@ const end = "\x1b[F"
 type Player { app: App, session: ui.Session }
 
 fn Player.new() -> Player { Player { app: App.new(), session: ui.Session.new((80, 24)) } }
+
+fn Player.in_first_scenario() -> Player {
+  var player = Player.new()
+  _ = player.press(enter)
+  player
+}
 
 // Returns the text on the screen after these keys.
 fn Player.press(edit self, keys: Str) -> Text {
@@ -31,14 +38,14 @@ fn Player.watch(edit self, beats: Size) -> Text {
 }
 
 test "a scenario opens at the standoff" {
-  var player = Player.new()
+  var player = Player.in_first_scenario()
   screen = player.press("")
   expect screen.contains("► 1:12 pilot  Heron 421, we're nose to nose with Otter 8!")
   expect screen.contains("▼2") and screen.contains("▲1")
 }
 
 test "the arrows step by a line or a second, and stop at the ends" {
-  var player = Player.new()
+  var player = Player.in_first_scenario()
   expect player.press(up).contains("► 0:36        · · · quiet for 36 s")
   expect player.press(up + up).contains("► 0:23 TOWER  Otter 8, taxi")
   expect player.press(down + right + right + left).lines()[0].ends_with("0:31")
@@ -47,7 +54,7 @@ test "the arrows step by a line or a second, and stop at the ends" {
 }
 
 test "space plays and pauses, and playing stops at the end" {
-  var player = Player.new()
+  var player = Player.in_first_scenario()
   _ = player.press(end + " ")
   expect player.watch(8).lines()[0].ends_with("► 0:08")
   _ = player.press(" ")
@@ -57,7 +64,7 @@ test "space plays and pauses, and playing stops at the end" {
 }
 
 test "the desk compares the flight that a line names, or the one that's picked by number" {
-  var player = Player.new()
+  var player = Player.in_first_scenario()
   expect player.press("").contains("Went       from East exit via Bravo, Delta")
   expect player.press(up + up).contains("Read back  taxi to Runway 9 via Alpha, Bravo, Otter 8")
   expect player.press("1").contains("►1 Heron 421  for Gate 2")
@@ -65,13 +72,13 @@ test "the desk compares the flight that a line names, or the one that's picked b
 }
 
 test "a call can't begin while someone is talking, or after the standoff's report" {
-  var player = Player.new()
+  var player = Player.in_first_scenario()
   expect player.press(enter).contains("Someone is talking.")
   expect player.press(enter + end + enter).contains("It's too late now.")
 }
 
 test "a good call replays the rest of the morning, and then the findings are shown" {
-  var player = Player.new()
+  var player = Player.in_first_scenario()
   expect player.press(up + enter + "2trc").contains("It fits: 10 s with the readback.")
   screen = player.press(enter)
   expect screen.contains("► 0:36 YOU    Otter 8, taxi to Runway 9 via Charlie")
@@ -82,14 +89,14 @@ test "a good call replays the rest of the morning, and then the findings are sho
 }
 
 test "a call that's too long for its gap isn't sent, until it's shortened" {
-  var player = Player.new()
+  var player = Player.in_first_scenario()
   screen = player.press(left.repeat(11) + enter + "2trcb" + enter)
   expect screen.contains("Too long: 12 s with the readback, and this gap has 11 s left.")
   expect player.press(backspace + enter + end).contains("Everyone got there")
 }
 
 test "a bad call says who's stranded, and the next call replaces it" {
-  var player = Player.new()
+  var player = Player.in_first_scenario()
   expect player.press(up + enter + "2p" + enter + end).contains("Otter 8 is holding position.")
   expect player.press("r").contains("► 0:36        · · · quiet for 36 s")
 
@@ -99,8 +106,71 @@ test "a bad call says who's stranded, and the next call replaces it" {
 }
 
 test "a draft warns of an impossible route, and can be undone or canceled" {
-  var player = Player.new()
+  var player = Player.in_first_scenario()
   expect player.press(up + enter + "2trcf").contains("They can't get there that way")
   expect player.press(backspace.repeat(3)).contains("“Otter 8, taxi to …”")
   expect not player.press(each(backspace.repeat(3), escape)).contains("Your call")
+}
+
+test "hints come one at a time, and end with the answer" {
+  var player = Player.in_first_scenario()
+  first = player.press("h")
+  expect first.contains("word by word") and not first.contains("its route again")
+  expect not player.press(enter + "h").contains("At 0:36")
+  expect player.press(enter + "h").contains("At 0:36, say “Otter 8, taxi to Runway 9 via Charlie”.")
+  expect player.press(enter + "h").contains("At 0:36")
+}
+
+test "the help fits the screen, and the clock waits for it" {
+  var player = Player.in_first_scenario()
+  screen = player.press(home + " ?")
+  expect help.lines().all(line => screen.contains(line))
+  expect player.watch(8).lines()[0].ends_with("0:00")
+}
+
+test "Esc cancels a draft before it leaves, and leaving isn't solving" {
+  var player = Player.in_first_scenario()
+  expect player.press(up + enter + escape).contains("quiet for 36 s")
+  expect player.press(enter + "2p" + enter + end + enter).contains("That didn't do it")
+  expect not player.press(escape).contains("✓") and player.app.game is none
+}
+
+test "the whole game can be won from the keyboard" {
+  var player = Player.new()
+  calls = [(36, "2trc"), (35, "2g1d"), (46, "2p"), (41, "1t2c"), (98, "1tcf"), (77, "4g3d")]
+  for (second, keys) in calls {
+    _ = player.press(enter + home + right.repeat(second) + enter + keys + enter)
+    screen = player.press(end)
+    expect screen.contains("Everyone got there") and not screen.contains("…")
+    _ = player.press(enter)
+  }
+
+  expect player.press("").contains("Every morning is mended.")
+}
+
+test "a screen of any size can be drawn, and a small one says so" (columns: u8, rows: u8) {
+  var player = Player.in_first_scenario()
+  player.session.resize((Int(columns), Int(rows)))
+  _ = player.press("")
+  player.session.resize((79, 24))
+  expect player.press("").contains("at least 80 by 24")
+}
+
+test "no keys break the game, or get two calls into a replay" (
+  scenario: u8,
+  second: u8,
+  keys: [u8; 40],
+) {
+  var player = Player.new()
+  _ = player.press(down.repeat(scenario % scenarios.all.size) + enter)
+  if edit player.app.game is some(game) { game.go_to(second / 2) }
+  _ = player.press(enter)
+  for key in keys {
+    events = player.session.active_events().filter(event => event is not :key(:char('q'), _))
+    player.session.send_event(events[key % events.size])
+    _ = player.watch(1)
+    game = player.app.game else continue
+    added = game.morning().script.calls.size - game.scenario.script.calls.size
+    expect added == if game.mode is :replaying(_, _) { 1 } else { 0 }
+  }
 }

@@ -1,6 +1,5 @@
 // Types into the built program, PROGRAM, on a terminal of its own, and checks what it draws.
-//
-// Keep this to starting, a key or two and quitting. Test whole screens with a ui.Session.
+// It wins the first scenario, and quits.
 import exec
 import net
 import settings
@@ -29,9 +28,15 @@ fn main() {
   :started(child) = exec.start(program, options) else panic("it didn't start")
   terminal = Exec.stream(child, :input) else panic("it has no terminal")
   var screen = tui.Pane.new(80, 24, 0)
-  wait_for(terminal, edit screen, "nose to nose")
+  wait_for(terminal, edit screen, "Rush Hour")
+  terminal.add("\r".bytes)
+  wait_for(terminal, edit screen, "nose to nose with Otter 8")
   terminal.add("\x1b[A".bytes)
   wait_for(terminal, edit screen, "► 0:36")
+  terminal.add("\r2trc\r".bytes)
+  wait_for(terminal, edit screen, "via Charlie, Otter 8")
+  terminal.add("\x1b[F".bytes)
+  wait_for(terminal, edit screen, "Everyone got there")
   terminal.add("q".bytes)
 
   // Read to the end, since it can't end while the terminal's buffer is full.
