@@ -7,10 +7,10 @@ pub data Correction { start: Size, to: CallSign, instructions: List<Instruction>
 
 pub type Refusal = frequency_busy | too_late | too_long(needed: Int, free: Int)
 
-pub fn Correction.call(self) -> Transmission { radio.order(@start, @to, @instructions) }
+pub fn Correction.transmission(self) -> Transmission { radio.order(@start, @to, @instructions) }
 
 // The readback has the same phrases as the call, so it takes as long again.
-pub fn Correction.seconds_needed(self) -> Int { 2 * @call().seconds() }
+pub fn Correction.seconds_needed(self) -> Int { 2 * @transmission().seconds() }
 
 pub fn Correction.span(self) -> Span { Span { start: @start, end: @start + @seconds_needed() } }
 
@@ -21,13 +21,16 @@ pub fn replay(original: Morning, correction: Correction) -> Morning {
     every other in original.air {
       not other.span().overlaps(Span {
         start: correction.start,
-        end: correction.call().end() + correction.call().seconds(),
+        end: correction.transmission().end() + correction.transmission().seconds(),
       })
     }
   }
 
   if correction.refusal_in(original) is some(reason) { fail reason }
-  Morning.new(Script { ..original.script, calls: original.script.calls + [correction.call()] })
+  Morning.new(Script {
+    ..original.script,
+    calls: original.script.calls + [correction.transmission()],
+  })
 }
 
 pub fn Correction.refusal_in(self, original: Morning) -> Refusal? {

@@ -76,21 +76,29 @@ pub fn draft_desk(game: Game, current: Draft) {
     }
 
     ui.column(height: :fixed(1), () => ui.styled_text(offered, wraps: false))
-    if game.drafted() is some(call) { readiness(game, call) }
+    call = game.drafted() else return ui.label(current.prompt())
+    if warning(game, call) is some(text) { return ui.label(text, style: palette.alarm) }
+    ui.label(
+      "It fits: {call.seconds_needed()} s with the readback. {current.prompt()}",
+      style: palette.success,
+    )
   })
 }
 
-fn readiness(game: Game, call: Correction) {
-  if call.refusal_in(game.morning()) is some(refusal) {
-    return ui.label(explanation(refusal), style: palette.alarm)
+// Why the call can't be sent, or would be wasted.
+fn warning(game: Game, call: Correction) -> Text? {
+  (morning, flight) = (game.morning(), game.flight_called(call.to))
+  if call.refusal_in(morning) is some(refusal) { return explanation(refusal) }
+  if not morning.moments[call.transmission().end()].aircraft[flight].is_present() {
+    return "{call.to} won't be on this frequency."
   }
 
   has_route = phrases.destination_in(call.instructions) is not none
-  if has_route and comparison.route_given(game.morning(), game.followed, call.call()) is none {
-    return ui.label("They can't get there that way, from where they'll be.", style: palette.alarm)
+  if has_route and comparison.route_given(morning, flight, call.transmission()) is none {
+    return "They can't get there that way, from where they'll be."
   }
 
-  ui.label("It fits: {call.seconds_needed()} s with the readback.", style: palette.success)
+  none
 }
 
 pub fn explanation(refusal: Refusal) -> Text {

@@ -100,3 +100,15 @@ pub fn Draft.words(self) -> Text {
     :finished(to, instruction) => "{to}, {phrases.Phrase.instruction(instruction).words(none)}"
   }
 }
+
+pub fn Draft.prompt(self) -> Str {
+  match self {
+    :crew => "Who are you calling?"
+    :instruction(_) => "What should they do?"
+    :destination(_) => "Where to?"
+    :hold_line(_) | :junction(_, _) => "Which taxiway should they keep off?"
+    :traffic(_) => "Who goes first?"
+    :route(_, _, _) => "Add a taxiway, or press Enter."
+    :finished(_, _) => "Press Enter."
+  }
+}

@@ -49,7 +49,7 @@ pub fn show(edit game: Game, edit notice: Notice?) {
 // A route that's being drafted takes the place of the one that the tower gave.
 fn dotted_route(game: Game) -> List<Cell>? {
   if game.drafted() is some(call) and game.mode is :drafting(:route(_, _, _), _) {
-    comparison.route_given(game.morning(), game.followed, call.call())
+    comparison.route_given(game.morning(), game.followed, call.transmission())
   } else {
     comparison.ordered_route(game.morning(), game.followed, game.now)
   }
@@ -99,14 +99,16 @@ fn drafting_keys(edit game: Game) {
 }
 
 fn replaying_keys(edit game: Game) {
-  key_bar.show([
-    if game.is_won() { ("Enter", "next morning") } else { ("End", "skip") },
+  var keys: List<(Str, Str)> = [
     ("r", "try again"),
     ("Space", "play"),
     ("↑↓←→", "step"),
     ("Esc", "menu"),
     ("q", "quit"),
-  ])
+  ]
+  if game.is_won() { keys.insert(0, ("Enter", "next morning")) }
+  if not game.has_verdict() { keys.insert(0, ("End", "skip")) }
+  key_bar.show(keys)
   stepping_keys(edit game)
   if ui.is_pressed(:char('r')) { game.take_back_call() }
 }

@@ -169,8 +169,8 @@ test "a correction leaves the past alone, and nobody steps on it" (
     replayed = correction.replay(original, fix)
     expect replayed.moments[..fix.start] == original.moments[..fix.start]
     earlier = original.air.filter(call => call.start < fix.start)
-    expect replayed.air[..earlier.size + 1] == earlier + [fix.call()]
-    expect not radio.is_stepped_on(replayed.air, earlier.size, fix.call().span())
+    expect replayed.air[..earlier.size + 1] == earlier + [fix.transmission()]
+    expect not radio.is_stepped_on(replayed.air, earlier.size, fix.transmission().span())
   }
 }
 

@@ -112,6 +112,12 @@ test "a draft warns of an impossible route, and can be undone or canceled" {
   expect not player.press(each(backspace.repeat(3), escape)).contains("Your call")
 }
 
+test "a draft warns that a crew hasn't landed yet" {
+  var player = Player.new()
+  _ = player.press(down + enter + home + right.repeat(35))
+  expect player.press(enter + "3p").contains("Puffin 60 won't be on this frequency.")
+}
+
 test "hints come one at a time, and end with the answer" {
   var player = Player.in_first_scenario()
   first = player.press("h")
