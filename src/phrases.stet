@@ -66,6 +66,12 @@ pub fn Phrase.words(self, previous: Phrase?) -> Text {
 }
 
 pub fn instructions_in(phrases: [Phrase]) -> List<Instruction> {
+  // Crews' readbacks are made of this, so it must neither add an instruction nor lose one.
+  claim every given in result { phrases.has(:instruction(given)) }
+  claim every phrase in phrases {
+    if phrase is :instruction(given) { result.has(given) }
+  }
+
   phrases.filter_map(phrase => if phrase is :instruction(given) { given } else { none })
 }
 
