@@ -12,3 +12,25 @@
 5. Every scenario ends nose to nose if I do nothing, and has a call that gets every aircraft to its
    destination.
 6. Aircraft stay on the pavement, and never reverse, jump or pass through each other.
+
+## Other rules
+- A phrase is heard whole or not at all. An overlap takes it from everyone. A fade takes it from one
+  crew, and shows only in that crew's answer, or in its silence.
+- The transcript has all of the tower's words, but only noise for anyone else's that were talked
+  over. It doesn't say which pilot is speaking. It lists gaps of 6 s or more.
+- A crew that has asked to taxi, and has no route yet, takes a route that's meant for a call sign
+  with the same digits. It answers 2 s late. Your call can be mistaken too, and that second readback
+  needn't fit the gap.
+- A crew acts as the call ends. It says "say again" if it heard just its call sign, or taxiways with
+  no destination, and "unable" if it can't follow the route. It then keeps its old plan.
+- Of the routes that take the taxiways it heard in order, a crew picks the one with the fewest
+  taxiways, and then the shortest. A new route ends any hold.
+- A crew that's giving way goes on once that traffic is on the junction ahead. If the traffic has
+  already passed, or goes another way, it waits for good.
+- Aircraft move one cell every 4 s, and queue behind each other. Two that are nose to nose stay so.
+- A crew isn't on the frequency before it has landed, or after it has reached the runway.
+- Only the first standoff is reported, once the tower has finished. No call can come after that.
+- In a replay the tower says just what it said before, at the same times. Only the crews react.
+- Any call that gets everyone there wins, even one before the mistake or to a crew that made none.
+  You can try as often as you like, and each try starts from the original morning.
+- Nothing is saved. The menu's check marks last until you quit.
