@@ -40,6 +40,11 @@ pub fn Ground.add(edit self, call_sign: CallSign, place: Place, second: Size) {
 pub fn Ground.request_taxi(edit self, index: Size) { @aircraft[index].crew.request_taxi() }
 
 pub fn Ground.hear(edit self, index: Size, heard: [Phrase]) -> Reply? {
+  // A crew isn't on the frequency before it has landed, or after it has reached the runway.
+  claim if old @aircraft[index].phase is :landing(_) | :departed(_) {
+    result is none and self == old self
+  }
+
   edit listener = @aircraft[index]
   if not listener.is_present() { return none }
   listener.crew.hear(heard, listener.position)

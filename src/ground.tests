@@ -79,3 +79,19 @@ test "an arrival waits for its exit to be free" {
   ground.run_for(4)
   expect ground.aircraft[1].is_at(Place.mid_exit.cell)
 }
+
+test "a crew is on the frequency from its landing until it reaches the runway" {
+  var ground = Ground.new()
+  ground.add(heron, :mid_exit, 1)
+  order: List<Phrase> = [:call_sign(heron), :instruction(:taxi_to(:runway))]
+  expect ground.hear(0, order) is none
+
+  ground.advance_to(1)
+  expect ground.hear(0, order) == :readback([:taxi_to(:runway)])
+
+  // The runway is 13 cells away, so it gets there at second 52.
+  ground.run_for(51)
+  expect ground.hear(0, order) == :readback([:taxi_to(:runway)])
+  ground.advance_to(52)
+  expect ground.aircraft[0].phase == :departed(52) and ground.hear(0, order) is none
+}

@@ -118,6 +118,16 @@ test "a draft warns that a crew hasn't landed yet" {
   expect player.press(enter + "3p").contains("Puffin 60 won't be on this frequency.")
 }
 
+test "a crew that has reached the runway doesn't answer, as the draft warns" {
+  var player = Player.new()
+  _ = player.press(down.repeat(5) + enter + home + right.repeat(77))
+  expect player.press(enter + "2p").contains("Puffin 60 won't be on this frequency.")
+  _ = player.press(enter)
+  screen = player.watch(10)
+  expect screen.contains("1:17 YOU    Puffin 60, hold position")
+  expect screen.contains("1:20        · · · quiet for 8 s")
+}
+
 test "hints come one at a time, and end with the answer" {
   var player = Player.in_first_scenario()
   first = player.press("h")
