@@ -81,6 +81,13 @@ fn Crew.takes_as_its_own(self, heard: [Phrase]) -> Bool {
 
 // The cell that the crew wants to move to now, or none if it's holding or has nowhere to go.
 pub fn Crew.next_cell(self, here: Cell) -> Cell? {
+  // It keeps to its route, and goes on unless a hold keeps it off the next cell.
+  claim if @plan.route.first() is some(next) and not is_kept_off(next, here, @plan.hold) {
+    result == next
+  } else {
+    result is none
+  }
+
   next = try @plan.route.first()
   is_holding = match @plan.hold {
     none => false
@@ -91,20 +98,60 @@ pub fn Crew.next_cell(self, here: Cell) -> Cell? {
   if is_holding { none } else { next }
 }
 
+// Whether the hold forbids a move from `here` to `next`.
+pub spec fn is_kept_off(next: Cell, here: Cell, hold: Hold?) -> Bool {
+  if hold is some(:short_of(taxiway) | :give_way(_, taxiway)) {
+    joins(taxiway, here, next)
+  } else {
+    hold is not none
+  }
+}
+
+spec fn joins(taxiway: Taxiway, from: Cell, to: Cell) -> Bool {
+  taxiway.has(to) and not taxiway.has(from)
+}
+
 pub fn Crew.reach_next_cell(edit self) { _ = @plan.route.remove(0) }
 
 // A crew that's giving way watches the junction where it will join the taxiway. It doesn't know
 // who went by before it was told to.
 pub fn Crew.watch(edit self, here: Cell, traffic: CallSign, traffic_at: Cell) {
+  // Only the traffic that was named ends the hold, by being on that junction. Nothing else changes.
+  claim if old @plan.hold is some(:give_way(named, taxiway))
+      and traffic == named
+      and is_junction_ahead(traffic_at, taxiway, [here] + @plan.route) {
+    self == Crew { ..old self, plan: Plan { ..old @plan, hold: none } }
+  } else {
+    self == old self
+  }
+
   some(:give_way(awaited, taxiway)) = @plan.hold else return
   if traffic == awaited and first_entry(taxiway, here, @plan.route) == traffic_at {
     @plan.hold = none
   }
 }
 
+// Whether `spot` is where the path first joins the taxiway.
+spec fn is_junction_ahead(spot: Cell, taxiway: Taxiway, path: [Cell]) -> Bool {
+  any step in 1..path.size {
+    path[step] == spot
+      and joins(taxiway, path[step - 1], spot)
+      and every earlier in 1..step { not joins(taxiway, path[earlier - 1], path[earlier]) }
+  }
+}
+
 fn first_entry(taxiway: Taxiway, from: Cell, route: [Cell]) -> Cell? {
+  claim every spot: Cell {
+    (result == spot) == is_junction_ahead(spot, taxiway, [from] + route)
+  }
+
+  spec path = [from] + route
   var previous = from
-  for next in route {
+  for at, next in route {
+    invariant previous == path[at]
+    invariant every step in 1..=at { not joins(taxiway, path[step - 1], path[step]) }
+
+    prove next == path[at + 1]
     if taxiway.has(next) and not taxiway.has(previous) { return next }
     previous = next
   }

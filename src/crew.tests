@@ -57,3 +57,14 @@ test "a hold keeps the route, and ends with a new route or with continue taxi" {
   _ = crew.is_told(heron, [each(Instruction.resume, Instruction.taxi_to(:cargo))])
   expect crew.plan == moving
 }
+
+test "a crew gives way to the traffic that was named, and not to one that sounds like it" {
+  var crew = Crew.new(otter)
+  _ = crew.is_told(otter, [:taxi_to(:cargo), :hold(:give_way(heron, :alpha))])
+  (gate, junction) = (Place.gate_1.cell, airport.cell(3, 2))
+  crew.watch(gate, each(twin, CallSign { ..heron, airline: :puffin }), junction)
+  crew.watch(gate, heron, airport.cell(each(2, 4), 2))
+  expect crew.plan.hold == :give_way(heron, :alpha)
+  crew.watch(gate, heron, junction)
+  expect crew.plan.hold is none
+}

@@ -95,3 +95,11 @@ test "a crew is on the frequency from its landing until it reaches the runway" {
   ground.advance_to(52)
   expect ground.aircraft[0].phase == :departed(52) and ground.hear(0, order) is none
 }
+
+test "a crew that gives way lets a similar call sign go by, and keeps waiting" {
+  var ground = two_aircraft(:gate_1, :gate_3)
+  ground.tell(1, taxi(:gate_2, []) + [:hold(:give_way(CallSign { ..heron, number: 412 }, :alpha))])
+  ground.tell(0, taxi(:cargo, []))
+  ground.run_for(200)
+  expect ground.cells() == [Place.cargo.cell, cell(14, 1)]
+}
