@@ -1,4 +1,6 @@
 // These tests play the game by its keys, with no terminal.
+import ./draft { Draft }
+import ./phrases { CallSign }
 import ./scenarios
 
 const up = "\x1b[A"
@@ -135,6 +137,39 @@ test "hints come one at a time, and end with the answer" {
   expect not player.press(enter + "h").contains("At 0:36")
   expect player.press(enter + "h").contains("At 0:36, say “Otter 8, taxi to Runway 9 via Charlie”.")
   expect player.press(enter + "h").contains("At 0:36")
+}
+
+// The keys that spell out a call, which are found by trying those on offer.
+fn keys_for(words: Str, so_far: Draft, flights: [CallSign]) -> Text? {
+  if so_far.words() == words { return "" }
+  if not words.starts_with(so_far.words().trim_suffix("…")) { return none }
+  for choice in so_far.choices(flights) {
+    if keys_for(words, choice.next, flights) is some(rest) { return "{choice.key}{rest}" }
+  }
+
+  none
+}
+
+test "in every morning, a player who does just what the third hint says wins" {
+  index = each(0..scenarios.all.size)
+  var player = Player.new()
+  _ = player.press(down.repeat(index) + enter + "h" + enter + "h" + enter)
+  screen = player.press("h")
+  (before, some(after)) = screen.cut_text(", say “") else panic("there's no answer in {screen}")
+  (words, _) = after.cut_text("”")
+  time = before.last_bytes(4)
+  [some(minutes), some(seconds)] = time.split(':').map(part => part.to_int()) else {
+    panic("{time} isn't a time")
+  }
+
+  second = 60 * minutes + seconds
+  flights = scenarios.all[index].script.flights.map(flight => flight.call_sign)
+  keys = keys_for(words, :crew, flights) else panic("“{words}” can't be typed")
+
+  expect second == scenarios.all[index].solution.start
+  desk = player.press(enter + home + right.repeat(second) + enter + keys)
+  expect desk.contains("Your call, at {time}") and desk.contains("It fits")
+  expect player.press(enter + end).contains("Everyone got there")
 }
 
 test "the help fits the screen, and the clock waits for it" {
