@@ -24,9 +24,22 @@ pub type Game {
   pub readonly was_ever_won: Bool = false,
   hints_given: Size = 0,
 }
+  // A win is never forgotten, and a replay that gets everyone there counts as one.
+  claim every method {
+    if old @was_ever_won { @was_ever_won }
+  }
+  claim if @mode is :replaying(_, replayed) and replayed.ends_well() { @was_ever_won }
+  // Nothing else counts as one.
+  claim every method {
+    if @was_ever_won and not old @was_ever_won {
+      @mode is :replaying(_, replayed) and replayed.ends_well()
+    }
+  }
 
 // It begins at the last call on the recording, which reports the standoff.
 pub fn Game.new(scenario: Scenario) -> Game {
+  claim not result.was_ever_won
+
   var game = Game {
     scenario: Frozen.of(scenario),
     original: Frozen.of(Morning.new(scenario.script)),

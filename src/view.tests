@@ -186,6 +186,17 @@ test "Esc cancels a draft before it leaves, and leaving isn't solving" {
   expect not player.press(escape).contains("✓") and player.app.game is none
 }
 
+test "a morning that was won keeps its check mark, though a later try fails" {
+  var player = Player.in_first_scenario()
+  expect player.press(up + enter + "2trc" + enter + end).contains("Everyone got there")
+
+  // She takes the call back, or leaves and opens the morning again.
+  _ = player.press(each("r", escape + up + enter + up))
+  expect player.press(enter + "2p" + enter + end).contains("That didn't do it")
+  menu = player.press(escape)
+  expect menu.contains("✓ First Light") and menu.count("✓") == 1
+}
+
 test "the whole game can be won from the keyboard" {
   var player = Player.new()
   calls = [(36, "2trc"), (35, "2g1d"), (46, "2p"), (41, "1t2c"), (98, "1tcf"), (77, "4g3d")]
