@@ -39,6 +39,8 @@ pub type Phrase =
 const remark_letters_per_second = 14
 
 pub fn Phrase.seconds(self) -> Size {
+  claim result >= 1  // A phrase that took no time could never be talked over.
+
   match self {
     :instruction(:via(_) | :hold(:position) | :resume) | :request_taxi | :say_again | :unable => 1
     :call_sign(_) | :instruction(:taxi_to(_) | :hold(:short_of(_))) => 2

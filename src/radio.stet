@@ -38,13 +38,75 @@ pub fn Transmission.phrase_span(self, index: Size) -> Span {
 // For a moment one crew's receiver hears nothing. The tower's recording doesn't show it.
 pub data Fade { crew: CallSign, span: Span }
 
+// The second at which a call's phrase begins, or at which the call ends if it has no more.
+pub spec fn begins(call: Transmission, phrase: Int) -> Int {
+  call.start + call.phrases[..phrase.clamp(0, call.phrases.size)].sum(earlier => earlier.seconds())
+}
+
+pub spec fn is_on_air(call: Transmission, second: Int) -> Bool {
+  call.start <= second < begins(call, call.phrases.size)
+}
+
+spec fn is_anyone_else_talking(second: Int, air: [Transmission], index: Size) -> Bool {
+  any other, call in air { other != index and is_on_air(call, second) }
+}
+
+spec fn is_fading(second: Int, listener: CallSign, fades: [Fade]) -> Bool {
+  any fade in fades {
+    fade.crew == listener and fade.span.start <= second < fade.span.end
+  }
+}
+
+// The phrases of air[index] during which nobody else talks, and the listener has no fade.
+pub spec fn what_gets_through(
+  listener: CallSign,
+  air: [Transmission],
+  index: Size,
+  fades: [Fade],
+) -> [Phrase] {
+  call = air.get(index) else return []
+  range_list(0, call.phrases.size)
+    .filter(at => is_clear(at, listener, air, index, fades))
+    .map(at => call.phrases[at])
+}
+
+spec fn is_clear(
+  phrase: Int,
+  listener: CallSign,
+  air: [Transmission],
+  index: Size,
+  fades: [Fade],
+) -> Bool {
+  call = air.get(index) else return false
+  every second in begins(call, phrase)..begins(call, phrase + 1) {
+    not is_anyone_else_talking(second, air, index) and not is_fading(second, listener, fades)
+  }
+}
+
 // Whether anyone else is talking during this part of air[index].
 pub fn is_stepped_on(air: [Transmission], index: Size, part: Span) -> Bool {
+  claim result == any second in part.start..part.end { is_anyone_else_talking(second, air, index) }
+
   for other, transmission in air {
-    if other != index and transmission.span().overlaps(part) { return true }
+    if other != index and transmission.span().overlaps(part) {
+      prove is_anyone_else_talking(max(transmission.start, part.start), air, index)
+      return true
+    }
   }
 
   false
+}
+
+fn has_faded(listener: CallSign, fades: [Fade], part: Span) -> Bool {
+  claim result == any second in part.start..part.end { is_fading(second, listener, fades) }
+
+  prove every fade in fades {
+    if fade.crew == listener and fade.span.overlaps(part) {
+      is_fading(max(fade.span.start, part.start), listener, fades)
+    }
+  }
+
+  fades.any(fade => fade.crew == listener and fade.span.overlaps(part))
 }
 
 // The phrases of air[index] that reach one crew.
@@ -57,11 +119,21 @@ pub fn heard_by(
   // The radio loses phrases, but never makes one up.
   claim every phrase in result { air[index].phrases.has(phrase) }
 
+  // It loses just those that were talked over or faded, and keeps the rest in order.
+  claim result == what_gets_through(listener, air, index, fades)
+
   var heard = List<Phrase>()
   for at, phrase in air[index].phrases {
+    invariant heard
+      == range_list(0, at)
+        .filter(done => is_clear(done, listener, air, index, fades))
+        .map(done => air[index].phrases[done])
+
     span = air[index].phrase_span(at)
-    has_faded = fades.any(fade => fade.crew == listener and fade.span.overlaps(span))
-    if not has_faded and not is_stepped_on(air, index, span) { heard.push(phrase) }
+    prove span.start == begins(air[index], at) and span.end == begins(air[index], at + 1)
+    if not has_faded(listener, fades, span) and not is_stepped_on(air, index, span) {
+      heard.push(phrase)
+    }
   }
 
   heard
