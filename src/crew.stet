@@ -22,8 +22,34 @@ pub fn Crew.new(call_sign: CallSign) -> Crew { Crew { call_sign } }
 
 pub fn Crew.request_taxi(edit self) { @is_expecting_route = true }
 
+pub spec data Reaction { reply: Reply?, crew: Crew }
+
+// What NOTES.md asks of a crew that has heard this much of a call: its answer, and its new state.
+pub spec fn Crew.reaction_to(self, heard: [Phrase], at: Position) -> Reaction {
+  given = phrases.instructions_in(heard)
+  (destination, via) = (phrases.destination_in(given), phrases.taxiways_in(given))
+  is_expected = @is_expecting_route and destination is not none
+  is_addressed = heard.first() is some(:call_sign(called))
+    and (called == @call_sign or (is_expected and called.sounds_like(@call_sign)))
+
+  if not is_addressed or (given.is_empty() and heard.size > 1) {
+    Reaction { reply: none, crew: self }
+  } else if destination is some(place) {
+    route = airport.route(at, place, via) else return Reaction { reply: :unable, crew: self }
+    plan = Plan { destination, route, hold: phrases.hold_in(given) }
+    Reaction { reply: :readback(given), crew: Crew { call_sign: @call_sign, plan } }
+  } else if given.is_empty() or not via.is_empty() {
+    Reaction { reply: :say_again, crew: self }
+  } else {
+    hold = phrases.hold_in(given) else (if given.has(:resume) { none } else { @plan.hold })
+    Reaction { reply: :readback(given), crew: Crew { ..self, plan: Plan { ..@plan, hold } } }
+  }
+}
+
 // Acts on what was heard of one call from the tower. Returns none if the crew doesn't answer.
 pub fn Crew.hear(edit self, heard: [Phrase], at: Position) -> Reply? {
+  claim Reaction { reply: result, crew: self } == (old self).reaction_to(heard, at)
+
   // A crew never changes its plan without reading back just the instructions that it heard.
   claim if result is some(:readback(said)) {
     said == phrases.instructions_in(heard)
@@ -36,6 +62,27 @@ pub fn Crew.hear(edit self, heard: [Phrase], at: Position) -> Reply? {
     or (@plan.destination is some(place) and heard.has(:instruction(:taxi_to(place))))
   claim if @plan.hold is some(hold) and @plan.hold != old @plan.hold {
     heard.has(:instruction(:hold(hold)))
+  }
+
+  // Any new route goes where it heard, by the taxiways that it heard.
+  claim @plan.route == old @plan.route
+    or (@plan.destination is some(place)
+      and heard.has(:instruction(:taxi_to(place)))
+      and airport.leads_to(
+        @plan.route,
+        at,
+        place,
+        phrases.taxiways_in(phrases.instructions_in(heard)),
+      ))
+
+  // It doesn't drop a hold unless it heard that it may go on.
+  claim if old @plan.hold is not none and @plan.hold is none {
+    heard.any(phrase => phrase is :instruction(:taxi_to(_) | :resume))
+  }
+
+  // It doesn't read a hold back, and then go without one.
+  claim if result is some(:readback(said)) and said.any(given => given is :hold(_)) {
+    @plan.hold is some(hold) and said.has(:hold(hold))
   }
 
   // It ignores a call unless it heard its own call sign, or one that sounds like it.

@@ -68,3 +68,11 @@ test "a crew gives way to the traffic that was named, and not to one that sounds
   crew.watch(gate, heron, junction)
   expect crew.plan.hold is none
 }
+
+test "call signs sound alike only if they have the same digits, each as often" {
+  number = each(0..1000)
+  expect heron.sounds_like(CallSign { ..otter, number })
+    == [124, 142, 214, 241, 412, 421].has(number)
+  expect CallSign { ..heron, number: 110 }.sounds_like(CallSign { ..otter, number })
+    == [101, 110].has(number)
+}

@@ -74,10 +74,20 @@ pub fn instructions_in(phrases: [Phrase]) -> List<Instruction> {
     if phrase is :instruction(given) { result.has(given) }
   }
 
+  // Nor may it repeat one, or change their order.
+  claim result.map(given => Phrase.instruction(given))
+    == phrases.filter(phrase => phrase is :instruction(_))
+
   phrases.filter_map(phrase => if phrase is :instruction(given) { given } else { none })
 }
 
 pub fn destination_in(instructions: [Instruction]) -> Place? {
+  claim if instructions.first_where(given => given is :taxi_to(_)) is some(:taxi_to(first)) {
+    result == first
+  } else {
+    result is none
+  }
+
   for instruction in instructions {
     if instruction is :taxi_to(place) { return place }
   }
@@ -86,6 +96,12 @@ pub fn destination_in(instructions: [Instruction]) -> Place? {
 }
 
 pub fn hold_in(instructions: [Instruction]) -> Hold? {
+  claim if instructions.first_where(given => given is :hold(_)) is some(:hold(first)) {
+    result == first
+  } else {
+    result is none
+  }
+
   for instruction in instructions {
     if instruction is :hold(hold) { return hold }
   }
@@ -94,6 +110,9 @@ pub fn hold_in(instructions: [Instruction]) -> Hold? {
 }
 
 pub fn taxiways_in(instructions: [Instruction]) -> List<Taxiway> {
+  claim result.map(taxiway => Instruction.via(taxiway))
+    == instructions.filter(given => given is :via(_))
+
   instructions.filter_map(given => if given is :via(taxiway) { taxiway } else { none })
 }
 
