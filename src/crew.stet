@@ -15,12 +15,13 @@ pub type Crew {
   // It has asked to taxi, and has had no route yet.
   pub readonly is_expecting_route: Bool = false,
 }
+  claim if @is_expecting_route { @plan.destination is none }
 
 pub type Reply = readback(List<Instruction>) | say_again | unable
 
 pub fn Crew.new(call_sign: CallSign) -> Crew { Crew { call_sign } }
 
-pub fn Crew.request_taxi(edit self) { @is_expecting_route = true }
+pub fn Crew.request_taxi(edit self) { @is_expecting_route = @plan.destination is none }
 
 pub spec data Reaction { reply: Reply?, crew: Crew }
 

@@ -27,6 +27,14 @@ test "a crew takes a similar call sign's route only while it's waiting for one" 
   expect crew.plan.destination == :cargo
 }
 
+test "a crew that was given its route before it asked isn't waiting for one" {
+  var crew = Crew.new(heron)
+  _ = crew.is_told(heron, [:taxi_to(:cargo)])
+  crew.request_taxi()
+  expect crew.is_told(twin, [:taxi_to(:runway)]) is none
+  expect crew.plan.destination == :cargo
+}
+
 test "a crew asks again if it heard no instruction, or a route to nowhere" {
   var crew = Crew.new(heron)
   expect crew.is_told(heron, []) == :say_again
