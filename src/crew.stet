@@ -209,6 +209,13 @@ fn first_entry(taxiway: Taxiway, from: Cell, route: [Cell]) -> Cell? {
 
 // A crew puts its call sign last.
 pub fn Reply.phrases(self, from: CallSign) -> List<Phrase> {
+  claim result.last() == Phrase.call_sign(from)
+  claim match self {
+    :readback(given) => result[..result.size - 1] == given.map(next => Phrase.instruction(next))
+    :say_again => result.size == 2 and result[0] is :say_again
+    :unable => result.size == 2 and result[0] is :unable
+  }
+
   var said: List<Phrase> = match self {
     :readback(instructions) => instructions.map(given => Phrase.instruction(given))
     :say_again => [:say_again]

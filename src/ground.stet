@@ -43,6 +43,12 @@ pub fn Ground.hear(edit self, index: Size, heard: [Phrase]) -> Reply? {
   // A crew isn't on the frequency before it has landed, or after it has reached the runway.
   claim if old @aircraft[index].phase is :landing(_) | :departed(_) {
     result is none and self == old self
+  } else {
+    before = old @aircraft[index]
+    reaction = before.crew.reaction_to(heard, before.position)
+    result == reaction.reply
+      and @aircraft
+        == (old @aircraft).with_item_at(index, Aircraft { ..before, crew: reaction.crew })
   }
 
   edit listener = @aircraft[index]

@@ -1,7 +1,8 @@
 // Plays a script out second by second. The script has only what the tower says and what others say
 // unprompted. Readbacks, misunderstandings and wrong turns all follow from that.
 import ./airport { Place }
-import ./ground { Ground, seconds_per_cell }
+import ./crew { Reaction }
+import ./ground { Aircraft, Ground, seconds_per_cell }
 import ./phrases { CallSign, Phrase }
 import ./radio { Fade, Span, Transmission }
 
@@ -23,13 +24,23 @@ pub type Morning {
 const hesitation = 2
 
 pub fn Morning.new(script: Script) -> Morning {
+  // A call reaches the crews only through the radio, with every fade and scripted call in its way.
+  claim never uses crew.Crew.hear except [deliver]
+  claim before deliver(_, on_air, index, fades) {
+    fades == script.fades and script.calls.is_prefix_of(on_air) and index < script.calls.size
+  }
+
   var air = copy script.calls, moments = List<Ground>(), field = Ground.new()
   for flight in script.flights { field.add(flight.call_sign, flight.from, flight.appears_at) }
 
   while not has_settled(script.flights, air, moments) {
+    invariant script.calls.is_prefix_of(air)
+
     now = moments.size
     field.advance_to(now)
     for index, call in script.calls {
+      invariant script.calls.is_prefix_of(air)
+
       if call.end() == now { air.append(deliver(edit field, air, index, script.fades)) }
     }
 
@@ -53,6 +64,42 @@ fn has_settled(flights: [Flight], air: [Transmission], moments: [Ground]) -> Boo
     and moments[turn_ago] == moments[moments.size - 1]
 }
 
+// What a crew is to make of air[index]. It goes by what gets through to it, and only from the
+// tower.
+spec fn reaction(to: Aircraft, air: [Transmission], index: Size, fades: [Fade]) -> Reaction {
+  is_from_tower = air.get(index) is some(call) and call.speaker is :tower
+  if not is_from_tower or to.phase is :landing(_) | :departed(_) {
+    return Reaction { reply: none, crew: to.crew }
+  }
+
+  to.crew.reaction_to(radio.what_gets_through(to.crew.call_sign, air, index, fades), to.position)
+}
+
+// A crew's own request for a route sets it listening for one, unless it has one.
+spec fn has_acted(after: Aircraft, before: Aircraft, call: Transmission, due: Reaction) -> Bool {
+  has_asked = call.speaker == :crew(before.crew.call_sign) and call.phrases.has(:request_taxi)
+  after == Aircraft { ..before, crew: after.crew }
+    and after.crew.call_sign == before.crew.call_sign
+    and after.crew.plan == due.crew.plan
+    and after.crew.is_expecting_route
+      == (due.crew.is_expecting_route or (has_asked and due.crew.plan.destination is none))
+}
+
+spec fn are_answers(answers: [Transmission], call: Transmission, reactions: [Reaction]) -> Bool {
+  replies = reactions.filter(due => due.reply is not none)
+  answers.size == replies.size and every at, due in replies { is_answer(answers[at], call, due) }
+}
+
+// Whether `answer` is that crew's reply, as the call ends, or 2 s late if it was someone else's.
+spec fn is_answer(answer: Transmission, call: Transmission, due: Reaction) -> Bool {
+  own = due.crew.call_sign
+  delay = if call.phrases.first() == Phrase.call_sign(own) { 0 } else { 2 }
+  answer.speaker == :crew(own)
+    and answer.start == radio.begins(call, call.phrases.size) + delay
+    and due.reply is some(reply)
+    and answer.phrases == reply.phrases(own)
+}
+
 // Has the crews act on air[index], which has just ended, and returns their answers.
 fn deliver(
   edit field: Ground,
@@ -60,9 +107,38 @@ fn deliver(
   index: Size,
   fades: [Fade],
 ) -> List<Transmission> {
+  // Each crew acts on just what got through to it, and nothing else about its aircraft changes.
+  claim field.aircraft.size == old field.aircraft.size
+  claim every listener, before in old field.aircraft {
+    has_acted(field.aircraft[listener], before, air[index], reaction(before, air, index, fades))
+  }
+
+  // Each crew that has a reply gives it once, and nobody else speaks.
+  claim are_answers(
+    result,
+    air[index],
+    old field.aircraft.map(before => reaction(before, air, index, fades)),
+  )
+
   call = air[index]
   var answers = List<Transmission>()
   for listener in 0..field.aircraft.size {
+    invariant field.aircraft.size == old field.aircraft.size
+    invariant every done in 0..listener {
+      before = old field.aircraft[done]
+      has_acted(field.aircraft[done], before, call, reaction(before, air, index, fades))
+    }
+
+    invariant every left in listener..field.aircraft.size {
+      field.aircraft[left] == old field.aircraft[left]
+    }
+
+    invariant are_answers(
+      answers,
+      call,
+      (old field.aircraft)[..listener].map(before => reaction(before, air, index, fades)),
+    )
+
     own = field.aircraft[listener].crew.call_sign
     if call.speaker == :crew(own) and call.phrases.has(:request_taxi) {
       field.request_taxi(listener)

@@ -1,8 +1,9 @@
 // The rules in NOTES.md, tried on generated mornings that are far messier than the scenarios.
 import ./airport { Place, Taxiway }
 import ./correction { Correction }
+import ./ground { Ground }
 import ./morning { Flight, Morning, Script }
-import ./phrases { CallSign, Hold, Instruction }
+import ./phrases { CallSign, Hold, Instruction, Phrase }
 import ./radio { Fade, Span, Transmission }
 import ./transcript
 
@@ -68,6 +69,54 @@ fn morning_of(events: [(Seconds, Event)]) -> Morning {
   }
 
   Morning.new(script)
+}
+
+// What a crew heard of a call, worked out a second at a time from the finished recording.
+fn heard_on_recording(morning: Morning, call: Transmission, listener: CallSign) -> List<Phrase> {
+  var heard = List<Phrase>(), second = call.start
+  for phrase in call.phrases {
+    var is_lost = false
+    for _ in 0..phrase.seconds() {
+      talking = morning.air.count(other => other.start <= second < other.end())
+      is_fading = morning.script.fades.any(fade => fade.crew == listener and fade.span.has(second))
+      if talking > 1 or is_fading { is_lost = true }
+      second += 1
+    }
+
+    if not is_lost { heard.push(phrase) }
+  }
+
+  heard
+}
+
+// The morning is played again from its recording, where readbacks can step on calls too. That goes
+// on for a minute more, in case the morning was cut short.
+test "crews act on what the recording let through, and on nothing else" (
+  events: [(Seconds, Event); 12],
+) {
+  morning = morning_of(events)
+  var field = Ground.new(), said = copy morning.script.calls
+  for flight in flights { field.add(flight.call_sign, flight.from, flight.appears_at) }
+
+  for now in 0..morning.last_second() + 60 {
+    field.advance_to(now)
+    for call in morning.script.calls.filter(call => call.end() == now) {
+      for index, flight in flights {
+        own = flight.call_sign
+        if call.speaker == :crew(own) { field.request_taxi(index) }
+        if call.speaker is not :tower { continue }
+        reply = field.hear(index, heard_on_recording(morning, call, own)) else continue
+        start = if call.phrases[0] == :call_sign(own) { now } else { now + 2 }
+        said.push(Transmission { start, speaker: :crew(own), phrases: reply.phrases(own) })
+      }
+    }
+
+    expect field == morning.moments[min(now, morning.last_second())]
+  }
+
+  has_report = field.aircraft.any(aircraft => aircraft.phase is :nose_to_nose(_, _))
+  expect morning.air.size == said.size + if has_report { 1 } else { 0 }
+  expect morning.air[..said.size] == said.sorted_by(call => call.start)
 }
 
 // Whether a reader of the transcript would see nothing wrong: the only answer to the call repeats
