@@ -26,6 +26,38 @@ pub type Ground { pub readonly aircraft: List<Aircraft> = [] }
     }
   }
 
+  // Each is on the pavement, and can follow the rest of its route unless it's stuck.
+  claim every one in @aircraft {
+    airport.is_paved(one.position.cell)
+      and (one.phase is :nose_to_nose(_, _) or one.position.can_follow(one.crew.plan.route))
+  }
+
+// Whether no aircraft reverses, jumps or passes through another, from one second to the next.
+pub spec fn is_safe_step(before: [Aircraft], after: [Aircraft]) -> Bool {
+  after.size == before.size
+    and (every i in 0..before.size { stays_or_rolls_forward(before[i], after[i]) })
+    and every i in 0..before.size {
+      every j in 0..before.size {
+        i == j
+          or not (before[j].is_at(after[i].position.cell)
+            and before[i].is_at(after[j].position.cell))
+      }
+    }
+}
+
+// An aircraft that's stuck or gone stays so. It turns on the spot only as it gets stuck.
+spec fn stays_or_rolls_forward(before: Aircraft, after: Aircraft) -> Bool {
+  (from, to) = (before.position, after.position)
+  is_stuck = after.phase is :nose_to_nose(_, _)
+  if before.phase is :nose_to_nose(_, _) | :departed(_) {
+    to == from and after.phase == before.phase
+  } else if to.cell == from.cell {
+    to == from or is_stuck
+  } else {
+    from.can_follow([to.cell]) and (to.behind() == from.cell or is_stuck)
+  }
+}
+
 pub fn Ground.new() -> Ground { Ground {} }
 
 // The aircraft appears at that second, or as soon afterward as its place is free.
@@ -57,7 +89,24 @@ pub fn Ground.hear(edit self, index: Size, heard: [Phrase]) -> Reply? {
 }
 
 pub fn Ground.advance_to(edit self, now: Size) {
+  claim is_safe_step(old @aircraft, @aircraft)
+
   for index in 0..@aircraft.size {
+    invariant @aircraft.size == old @aircraft.size
+    invariant every at, before in old @aircraft { stays_or_rolls_forward(before, @aircraft[at]) }
+    invariant every left in index..@aircraft.size {
+      is_in_place(old @aircraft[left], @aircraft[left])
+    }
+
+    // Aircraft take turns, so the first of two to swap would have to move onto the second.
+    invariant every first in 0..index {
+      every second in first + 1..@aircraft.size {
+        if old @aircraft[first].is_present() {
+          not (old @aircraft[second]).is_at(@aircraft[first].position.cell)
+        }
+      }
+    }
+
     @appear_if_due(index, now)
     if now % seconds_per_cell == 0 { @taxi(index, now) }
     @show_to_other_crews(index)
@@ -73,7 +122,25 @@ fn Ground.appear_if_due(edit self, index: Size, now: Size) {
   }
 }
 
+// Whether the aircraft is just where it was, though it may have got stuck there.
+spec fn is_in_place(before: Aircraft, after: Aircraft) -> Bool {
+  after.position.cell == before.position.cell
+    and ((after.position == before.position and after.phase == before.phase)
+      or (before.phase is :on_ground and after.phase is :nose_to_nose(_, _)))
+}
+
 fn Ground.taxi(edit self, index: Size, now: Size) {
+  claim @aircraft.size == old @aircraft.size
+  claim every at, before in old @aircraft {
+    after = @aircraft[at]
+    is_in_place(before, after)
+      or (at == index
+        and before.phase is :on_ground
+        and before.position.can_follow([after.position.cell])
+        and after.position.behind() == before.position.cell
+        and not (old @aircraft).any(other => other.is_at(after.position.cell)))
+  }
+
   if @aircraft[index].phase is not :on_ground { return }
   here = @aircraft[index].position.cell
   next = @aircraft[index].crew.next_cell(here) else return
@@ -98,6 +165,11 @@ fn Aircraft.stop_facing(edit self, other: Aircraft, now: Size) {
 }
 
 fn Ground.show_to_other_crews(edit self, index: Size) {
+  claim @aircraft.size == old @aircraft.size
+  claim every at, before in old @aircraft {
+    @aircraft[at] == Aircraft { ..before, crew: @aircraft[at].crew }
+  }
+
   if not @aircraft[index].is_present() { return }
   (call_sign, spot) = (@aircraft[index].crew.call_sign, @aircraft[index].position.cell)
   for other in 0..@aircraft.size {

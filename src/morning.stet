@@ -18,6 +18,13 @@ pub type Morning {
   // One for each second. Its aircraft are in the same order as the script's flights.
   pub readonly moments: List<Ground>,
 }
+  claim are_safe_steps(@moments)
+
+spec fn are_safe_steps(moments: [Ground]) -> Bool {
+  every second in 1..moments.size {
+    ground.is_safe_step(moments[second - 1].aircraft, moments[second].aircraft)
+  }
+}
 
 // A crew that takes someone else's call is slow to answer, so the end of its readback, which is its
 // call sign, outlasts the right crew's and gets onto the recording.
@@ -36,10 +43,15 @@ pub fn Morning.new(script: Script) -> Morning {
   while not has_settled(script.flights, air, moments) {
     invariant script.calls.is_prefix_of(air)
 
+    invariant are_safe_steps(moments) and (moments.is_empty() or moments.last() == field)
+
     now = moments.size
     field.advance_to(now)
     for index, call in script.calls {
       invariant script.calls.is_prefix_of(air)
+      invariant if moments.last() is some(last) {
+        ground.is_safe_step(last.aircraft, field.aircraft)
+      }
 
       if call.end() == now { air.append(deliver(edit field, air, index, script.fades)) }
     }
