@@ -180,12 +180,23 @@ pub fn Crew.watch(edit self, here: Cell, traffic: CallSign, traffic_at: Cell) {
 }
 
 // Whether `spot` is where the path first joins the taxiway.
-spec fn is_junction_ahead(spot: Cell, taxiway: Taxiway, path: [Cell]) -> Bool {
+pub spec fn is_junction_ahead(spot: Cell, taxiway: Taxiway, path: [Cell]) -> Bool {
   any step in 1..path.size {
     path[step] == spot
       and joins(taxiway, path[step - 1], spot)
       and every earlier in 1..step { not joins(taxiway, path[earlier - 1], path[earlier]) }
   }
+}
+
+// A step that the hold allows doesn't change which junction is ahead.
+pub proof fn junction_was_ahead(spot: Cell, taxiway: Taxiway, from: Cell, path: [Cell]) {
+  require path.size > 0, not is_kept_off(path[0], from, :short_of(taxiway))
+  require is_junction_ahead(spot, taxiway, path)
+  claim is_junction_ahead(spot, taxiway, [from] + path)
+
+  longer = [from] + path
+  prove every step in 0..path.size { longer[step + 1] == path[step] }
+  prove every step in 1..longer.size { longer[step] == path[step - 1] }
 }
 
 fn first_entry(taxiway: Taxiway, from: Cell, route: [Cell]) -> Cell? {

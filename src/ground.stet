@@ -88,14 +88,61 @@ pub fn Ground.hear(edit self, index: Size, heard: [Phrase]) -> Reply? {
   listener.crew.hear(heard, listener.position)
 }
 
+// Whether the crew has the plan that it had, less a cell if it was free to move onto that, and less
+// its hold if the traffic that it was giving way to has reached the junction.
+spec fn keeps_to_plan(before: Aircraft, after: Aircraft, traffic: [Aircraft]) -> Bool {
+  (plan, from, to) = (before.crew.plan, before.position.cell, after.position.cell)
+  after.crew.call_sign == before.crew.call_sign
+    and after.crew.is_expecting_route == before.crew.is_expecting_route
+    and after.crew.plan.destination == plan.destination
+    and plan.route == (if to == from { [] } else { [to] }) + after.crew.plan.route
+    and (to == from or not crew.is_kept_off(to, from, after.crew.plan.hold))
+    and (after.crew.plan.hold == plan.hold
+      or (after.crew.plan.hold is none and any other in traffic { releases(other, before) }))
+}
+
+// Whether `other` is the traffic that the crew is giving way to, and is on the junction ahead.
+spec fn releases(other: Aircraft, waiting: Aircraft) -> Bool {
+  some(:give_way(named, taxiway)) = waiting.crew.plan.hold else return false
+  path = [waiting.position.cell] + waiting.crew.plan.route
+  other.crew.call_sign == named
+    and other.is_present()
+    and crew.is_junction_ahead(other.position.cell, taxiway, path)
+}
+
+proof fn releases_either_way(
+  other: Aircraft,
+  before: Aircraft,
+  after: Aircraft,
+  traffic: [Aircraft],
+) {
+  claim if keeps_to_plan(before, after, traffic) and releases(other, after) {
+    releases(other, before)
+  }
+
+  if not keeps_to_plan(before, after, traffic) or not releases(other, after) { return }
+  some(:give_way(_, taxiway)) = after.crew.plan.hold else return
+  if after.position.cell != before.position.cell {
+    path = [after.position.cell] + after.crew.plan.route
+    crew.junction_was_ahead(other.position.cell, taxiway, before.position.cell, path)
+  }
+}
+
 pub fn Ground.advance_to(edit self, now: Size) {
   claim is_safe_step(old @aircraft, @aircraft)
+
+  // Between calls, a crew does only what it had planned.
+  claim every at, before in old @aircraft { keeps_to_plan(before, @aircraft[at], @aircraft) }
 
   for index in 0..@aircraft.size {
     invariant @aircraft.size == old @aircraft.size
     invariant every at, before in old @aircraft { stays_or_rolls_forward(before, @aircraft[at]) }
     invariant every left in index..@aircraft.size {
       is_in_place(old @aircraft[left], @aircraft[left])
+    }
+
+    invariant every at, before in old @aircraft {
+      keeps_to_plan(before, @aircraft[at], @aircraft[..index])
     }
 
     // Aircraft take turns, so the first of two to swap would have to move onto the second.
@@ -109,7 +156,18 @@ pub fn Ground.advance_to(edit self, now: Size) {
 
     @appear_if_due(index, now)
     if now % seconds_per_cell == 0 { @taxi(index, now) }
+    prove every at, before in old @aircraft {
+      keeps_to_plan(before, @aircraft[at], @aircraft[..index])
+    }
+
+    prove every at, before in old @aircraft {
+      if releases(@aircraft[index], @aircraft[at]) { releases(@aircraft[index], before) }
+    } by {
+      releases_either_way(@aircraft[index], before, @aircraft[at], @aircraft[..index])
+    }
+
     @show_to_other_crews(index)
+    prove @aircraft[..index + 1][index] == @aircraft[index]
   }
 }
 
@@ -141,6 +199,8 @@ fn Ground.taxi(edit self, index: Size, now: Size) {
         and not (old @aircraft).any(other => other.is_at(after.position.cell)))
   }
 
+  claim every at, before in old @aircraft { keeps_to_plan(before, @aircraft[at], []) }
+
   if @aircraft[index].phase is not :on_ground { return }
   here = @aircraft[index].position.cell
   next = @aircraft[index].crew.next_cell(here) else return
@@ -167,7 +227,11 @@ fn Aircraft.stop_facing(edit self, other: Aircraft, now: Size) {
 fn Ground.show_to_other_crews(edit self, index: Size) {
   claim @aircraft.size == old @aircraft.size
   claim every at, before in old @aircraft {
-    @aircraft[at] == Aircraft { ..before, crew: @aircraft[at].crew }
+    after = @aircraft[at]
+    is_released = at != index and releases(old @aircraft[index], before)
+    after == Aircraft { ..before, crew: after.crew }
+      and keeps_to_plan(before, after, [old @aircraft[index]])
+      and after.crew.plan.hold == if is_released { none } else { before.crew.plan.hold }
   }
 
   if not @aircraft[index].is_present() { return }
