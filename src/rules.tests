@@ -1,10 +1,11 @@
 // The rules in NOTES.md, tried on generated mornings that are far messier than the scenarios.
 import ./airport { Place, Taxiway }
-import ./correction { Correction }
+import ./correction { Correction, Refusal }
 import ./ground { Ground }
 import ./morning { Flight, Morning, Script }
 import ./phrases { CallSign, Hold, Instruction, Phrase }
 import ./radio { Fade, Span, Transmission }
+import ./scenarios
 import ./transcript
 
 // The first three sound alike.
@@ -197,30 +198,139 @@ test "aircraft stay on the pavement, and never reverse, jump or swap" (
   }
 }
 
-test "a correction leaves the past alone, and nobody steps on it" (
+// The refusal that a call should get, worked out a second at a time.
+fn due_refusal(original: Morning, fix: Correction) -> Refusal? {
+  needed = 2 * fix.transmission().seconds()
+  for second in fix.start..=original.last_second() {
+    if original.air.any(call => call.start <= second < call.end()) {
+      free = second - fix.start
+      return if free == 0 {
+        :frequency_busy
+      } else if free < needed {
+        :too_long(needed, free)
+      } else {
+        none
+      }
+    }
+  }
+
+  :too_late
+}
+
+// Tries the call, and checks everything that a replay promises. Returns whether any crew but the
+// one that was called answered it.
+fn check_correction(original: Morning, fix: Correction) -> Bool {
+  if due_refusal(original, fix) is some(due) {
+    refused: Refusal? = {
+      _ = correction.replay(original, fix)
+      none
+    } catch Refusal(reason) {
+      reason
+    }
+
+    expect refused == due
+    return false
+  }
+
+  (replayed, call) = (correction.replay(original, fix), fix.transmission())
+
+  // Nothing changes until the call has ended, and the tower then says what it said before.
+  expect replayed.moments[..call.end()] == original.moments[..call.end()]
+  earlier = original.air.filter(other => other.start < fix.start)
+  expect replayed.air[..earlier.size + 1] == earlier + [call]
+  expect replayed.air.filter(other => other.speaker is :tower and other != call)
+    == original.air.filter(other => other.speaker is :tower)
+  expect not radio.is_stepped_on(replayed.air, earlier.size, call.span())
+
+  // Nobody else talks in the time that's kept for the readback, unless they mistook the call.
+  answers = replayed.air.filter(other => other != call and other.span().overlaps(fix.span()))
+  (own, mistaken) = (
+    answers.filter(answer => answer.speaker == :crew(fix.to)),
+    answers.filter(answer => answer.speaker != :crew(fix.to)),
+  )
+  for answer in mistaken {
+    expect answer.start == call.end() + 2
+    expect original.moments[call.end()].aircraft.any(other => {
+      answer.speaker == :crew(other.crew.call_sign)
+        and other.crew.is_expecting_route
+        and other.crew.call_sign.sounds_like(fix.to)
+    })
+  }
+
+  expect own.size <= 1
+  expect own.all(answer => answer.start == call.end() and answer.end() <= fix.span().end)
+  if mistaken.is_empty() { check_readback(replayed, fix) }
+  not mistaken.is_empty()
+}
+
+// The transcript has the crew's answer with no noise in it. That's the call word for word, unless
+// the crew couldn't hear all of it or can't get there.
+fn check_readback(replayed: Morning, fix: Correction) {
+  call = fix.transmission()
+  lines = transcript.lines(replayed.air)
+  answers = lines.filter(line => line.span.start == call.end() and line.voice() == "pilot")
+  expect answers.all(line => line.pieces.all(piece => not piece.is_stepped_on))
+
+  called = replayed.moments[call.end()].aircraft.first_where(one => one.crew.call_sign == fix.to)
+    else panic("there's no such flight")
+  if called.phase is :landing(_) | :departed(_) {
+    expect answers.is_empty()
+    return
+  }
+
+  if replayed.script.fades.any(fade => fade.crew == fix.to and fade.span.overlaps(call.span())) {
+    return
+  }
+
+  via = phrases.taxiways_in(fix.instructions)
+  if fix.instructions[0] is :taxi_to(place) and airport.route(called.position, place, via) is none {
+    expect answers.map(line => line.text()) == ["unable, {fix.to}"]
+  } else {
+    expect looks_clean(lines, call) and was_understood(replayed, call)
+  }
+}
+
+test "at any second, a correction that fits leaves the past alone, and is read back clear" (
   events: [(Seconds, Event); 12],
   who: Who,
   order: Order,
 ) {
   original = morning_of(events)
-  for gap in transcript.lines(original.air).filter(line => line.speaker is none) {
-    fix = Correction {
-      start: gap.span.start,
-      to: flights[who].call_sign,
-      instructions: order.instructions(),
-    }
-
-    if gap.span.start + fix.seconds_needed() > gap.span.end {
-      expect correction.replay(original, fix) fails :too_long(_, _)
-      continue
-    }
-
-    replayed = correction.replay(original, fix)
-    expect replayed.moments[..fix.start] == original.moments[..fix.start]
-    earlier = original.air.filter(call => call.start < fix.start)
-    expect replayed.air[..earlier.size + 1] == earlier + [fix.transmission()]
-    expect not radio.is_stepped_on(replayed.air, earlier.size, fix.transmission().span())
+  for start in 0..=original.last_second() + 1 {
+    fix = Correction { start, to: flights[who].call_sign, instructions: order.instructions() }
+    _ = check_correction(original, fix)
   }
+}
+
+// Every call that a player can make, but for routes that name more than one taxiway.
+fn short_calls(traffic: [Flight]) -> List<List<Instruction>> {
+  var calls: List<List<Instruction>> = [[:resume], [:hold(:position)]]
+  for place in Place.all { calls.push([:taxi_to(place)]) }
+  for taxiway in Taxiway.all {
+    calls.push([:hold(:short_of(taxiway))])
+    for place in Place.all { calls.push(phrases.taxi(place, [taxiway])) }
+    for flight in traffic { calls.push([:hold(:give_way(flight.call_sign, taxiway))]) }
+  }
+
+  calls
+}
+
+test "in the six mornings, that holds for every short call, and no other crew mistakes one" {
+  script = scenarios.all[each(0..scenarios.all.size)].script
+  to = script.flights[each(0..script.flights.size)].call_sign
+  original = Morning.new(script)
+  for instructions in short_calls(script.flights) {
+    for start in 0..=original.last_second() + 1 {
+      expect not check_correction(original, Correction { start, to, instructions })
+    }
+  }
+}
+
+test "a crew that's waiting for a route can mistake my call too, and step on the readback" {
+  original = morning_of([(0, :request(1)), (24, :chatter)])
+  fix = Correction { start: 16, to: flights[0].call_sign, instructions: [:taxi_to(:runway)] }
+  expect check_correction(original, fix)
+  expect not looks_clean(transcript.lines(correction.replay(original, fix).air), fix.transmission())
 }
 
 // A call in the gap between two reports would have pushed the first one later, changing the past.
