@@ -14,6 +14,21 @@ pub fn Correction.seconds_needed(self) -> Int { 2 * @transmission().seconds() }
 
 pub fn Correction.span(self) -> Span { Span { start: @start, end: @start + @seconds_needed() } }
 
+// Whether nobody is talking during the call, or for as long again after it.
+pub spec fn Correction.fits(self, air: [Transmission]) -> Bool {
+  length = radio.begins(@transmission(), @transmission().phrases.size) - @start
+  every second in @start..@start + 2 * length {
+    every other in air { not radio.is_on_air(other, second) }
+  }
+}
+
+// Whether `replayed` is the script with this call added, and no other change.
+pub spec fn Correction.is_only_change(self, script: Script, replayed: Script) -> Bool {
+  replayed.flights == script.flights
+    and replayed.fades == script.fades
+    and replayed.calls == script.calls + [@transmission()]
+}
+
 // The morning with the correction in it. Fails with a Refusal if it doesn't fit.
 pub fn replay(original: Morning, correction: Correction) -> Morning {
   // Neither the call nor the time that's left for its readback overlaps anything on the recording.
@@ -24,6 +39,20 @@ pub fn replay(original: Morning, correction: Correction) -> Morning {
         end: correction.transmission().end() + correction.transmission().seconds(),
       })
     }
+  }
+
+  // A call is replayed just when it fits, and the recording's last call is still to come. A call
+  // with no words would end a gap too, but no morning has one.
+  spec is_in_gap =
+    correction.fits(original.air) and original.air.any(other => correction.start < other.start)
+  claim if succeeds {
+    is_in_gap and correction.is_only_change(original.script, result.script)
+  }
+
+  claim if is_in_gap and original.air.all(other => other.phrases.size > 0) { succeeds }
+
+  prove every other in original.air {
+    if other.phrases.size > 0 { radio.is_on_air(other, other.start) }
   }
 
   if correction.refusal_in(original) is some(reason) { fail reason }

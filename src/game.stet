@@ -24,6 +24,11 @@ pub type Game {
   pub readonly was_ever_won: Bool = false,
   hints_given: Size = 0,
 }
+  claim @original.script == @scenario.script
+  // A replay is the scenario with just one call added, which fits a gap in the recording.
+  claim if @mode is :replaying(sent, replayed) {
+    sent.is_only_change(@scenario.script, replayed.script) and sent.fits(@original.air)
+  }
   // A win is never forgotten, and a replay that gets everyone there counts as one.
   claim every method {
     if old @was_ever_won { @was_ever_won }

@@ -31,6 +31,8 @@ spec fn are_safe_steps(moments: [Ground]) -> Bool {
 const hesitation = 2
 
 pub fn Morning.new(script: Script) -> Morning {
+  claim result.script == script
+
   // A call reaches the crews only through the radio, with every fade and scripted call in its way.
   claim never uses crew.Crew.hear except [deliver]
   claim before deliver(_, on_air, index, fades) {
