@@ -47,6 +47,20 @@ pub spec fn Crew.reaction_to(self, heard: [Phrase], at: Position) -> Reaction {
   }
 }
 
+// A crew that reads its whole order back has the plan that it would have had on a clear radio. So
+// if it has any other, the readback is wrong or missing.
+pub proof fn true_readback_means_true_plan(
+  crew: Crew,
+  order: [Phrase],
+  heard: [Phrase],
+  at: Position,
+) {
+  require order.first() == Phrase.call_sign(crew.call_sign)
+  claim if crew.reaction_to(heard, at).reply == :readback(phrases.instructions_in(order)) {
+    crew.reaction_to(heard, at) == crew.reaction_to(order, at)
+  }
+}
+
 // Acts on what was heard of one call from the tower. Returns none if the crew doesn't answer.
 pub fn Crew.hear(edit self, heard: [Phrase], at: Position) -> Reply? {
   claim Reaction { reply: result, crew: self } == (old self).reaction_to(heard, at)

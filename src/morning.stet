@@ -196,6 +196,13 @@ pub fn Morning.has_arrived(self, flight: Size, second: Size) -> Bool {
 
 // Whether every aircraft ends up at its destination.
 pub fn Morning.ends_well(self) -> Bool {
+  claim result == every index, flight in @script.flights {
+    @moments.last() is some(ending)
+      and ending.aircraft.get(index) is some(aircraft)
+      and aircraft.position.cell == flight.to.cell
+      and aircraft.phase is not :landing(_) | :nose_to_nose(_, _)
+  }
+
   for flight in 0..@script.flights.size {
     if not @has_arrived(flight, @last_second()) { return false }
   }
