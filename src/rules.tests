@@ -333,14 +333,31 @@ test "a crew that's waiting for a route can mistake my call too, and step on the
   expect not looks_clean(transcript.lines(correction.replay(original, fix).air), fix.transmission())
 }
 
-// A call in the gap between two reports would have pushed the first one later, changing the past.
-test "there's no gap to call in after a standoff has been reported" {
-  morning = morning_of([
+// Heron 412 and Badger 7 meet on Alpha, and later the other two meet by way of Charlie.
+fn two_standoffs() -> Morning {
+  morning_of([
     (0, :tower(1, :taxi(:gate_2, :alpha, none, none))),
     (10, :tower(3, :taxi(:cargo, :alpha, none, none))),
     (10, :tower(0, :taxi(:cargo, :charlie, none, none))),
     (10, :tower(2, :taxi(:gate_1, :charlie, none, none))),
   ])
+}
+
+test "the first standoff is the one that's reported, as soon as the last readback has ended" {
+  morning = two_standoffs()
+  ending = morning.moments[morning.last_second()].aircraft
+  expect ending[1].phase == :nose_to_nose(flights[3].call_sign, 28)
+  expect ending[0].phase == :nose_to_nose(flights[2].call_sign, 72)
+  expect transcript.lines(morning.air).last_items(2).map(line => (line.span.start, line.text()))
+    == [
+      (35, "taxi to Gate 1 via Charlie, Otter 421"),
+      (40, "Heron 412, we're nose to nose with Badger 7!"),
+    ]
+}
+
+// A call in the gap between two reports would have pushed the first one later, changing the past.
+test "there's no gap to call in after a standoff has been reported" {
+  morning = two_standoffs()
   expect morning.moments[morning.last_second()].aircraft.all(
     stuck => stuck.phase is :nose_to_nose(_, _)
   )
