@@ -1,4 +1,10 @@
+import ./morning { Flight, Script }
+import ./phrases { taxi }
+import ./radio { order }
 import ./scenarios
+
+const heron = CallSign { airline: :heron, number: 421 }
+const otter = CallSign { airline: :otter, number: 8 }
 
 fn recording(scenario: Size) -> Morning { Morning.new(scenarios.all[scenario].script) }
 
@@ -33,4 +39,54 @@ test "the status follows a flight through its morning" {
   expect [0, 45, 70, morning.last_second()].map(now => status(morning, 2, now))
     == ["landing", "waiting for a route", "taxiing", "parked at Gate 1"]
   expect status(morning, 0, 70) == "facing Petrel 305"
+}
+
+test "a new route takes the place of the last, though the crew never heard it" {
+  morning = recording(3)
+  expect [16, 17].map(now => airport.taxiways_along(ordered_route(morning, 1, now) else []))
+    == [[:alpha], [:alpha, :delta, :bravo, :foxtrot, :alpha]]
+}
+
+test "the readback is the crew's latest, even if that answers someone else's order" {
+  twin = CallSign { ..heron, number: 412 }
+  morning = Morning.new(Script {
+    flights: [Flight { call_sign: heron, from: :gate_1, to: :cargo }],
+    calls: [
+      Transmission { start: 0, speaker: :crew(heron), phrases: [:request_taxi] },
+      order(1, heron, [:hold(:position)]),
+      order(10, twin, [:taxi_to(:runway)]),
+    ],
+  })
+
+  expect [15, 16].map(now => transcript.text_of(compare(morning, 0, now).read_back))
+    == ["hold position, Heron 421", "taxi to Runway 9, Heron 421"]
+}
+
+// Otter 8's order ends at second 30, so it first moves at 32, and is on Alpha from 36.
+test "where a flight went is up to the second" {
+  expect [31, 32, 39, 40].map(now => rows(0, 1, now)[2])
+    == ["nowhere yet", "from Gate 3", "from Gate 3", "from Gate 3 via Alpha"]
+}
+
+test "the status says what a flight is waiting for" {
+  (hold, due) = each(
+    (phrases.Hold.position, "holding position"),
+    (phrases.Hold.short_of(:bravo), "holding short of Bravo"),
+    (phrases.Hold.give_way(otter, :bravo), "waiting for Otter 8"),
+  )
+
+  morning = Morning.new(Script {
+    flights: [
+      Flight { call_sign: heron, from: :gate_1, to: :runway },
+      Flight { call_sign: otter, from: :gate_2, to: :runway },
+    ],
+    calls: [
+      order(0, heron, taxi(:runway, [:charlie])),
+      order(10, otter, taxi(:runway, [:charlie])),
+      order(20, heron, [:hold(hold)]),
+    ],
+  })
+
+  expect [0, 1].map(flight => status(morning, flight, morning.last_second()))
+    == [due, "held up by Heron 421"]
 }
