@@ -1,3 +1,5 @@
+import ./transcript
+
 const heron = CallSign { airline: :heron, number: 421 }
 const otter = CallSign { airline: :otter, number: 8 }
 
@@ -29,4 +31,16 @@ test "a crew can't give way to itself, and a taxiway can't follow itself" {
 test "half a call isn't a correction" {
   draft = typed(each("", "1", "1t", "1s", "1g", "1g2")) else panic("a key isn't on offer")
   expect draft.correction(0) is none and draft.words().ends_with("…")
+}
+
+test "the call that goes out is the one that the draft showed" (picks: [u8; 8]) {
+  var draft = Draft.crew
+  for pick in picks {
+    choices = draft.choices([heron, otter])
+    if choices.is_empty() { break }
+    draft = choices[pick % choices.size].next
+    call = draft.correction(7) else continue
+    expect call.start == 7
+    expect transcript.text_of(transcript.recorded([call.transmission()], 0)) == draft.words()
+  }
 }

@@ -179,6 +179,23 @@ test "the help fits the screen, and the clock waits for it" {
   expect player.watch(8).lines()[0].ends_with("0:00")
 }
 
+test "the help says how long each kind of call takes" {
+  (keys, row, seconds) = each(
+    ("2tr", "taxi to", 8),
+    ("2g1d", "give way", 10),
+    ("2sd", "hold short", 8),
+    ("2p", "hold position", 6),
+    ("2c", "continue taxi", 6),
+  )
+
+  var player = Player.in_first_scenario()
+  expect player.press(up + enter + keys).contains("It fits: {seconds} s with the readback.")
+  expect help.lines().any(line => line.starts_with(row) and line.contains(" {seconds} s"))
+  if row == "taxi to" {
+    expect player.press("c").contains("It fits: 10 s") and help.contains("2 s a taxiway")
+  }
+}
+
 test "Esc cancels a draft before it leaves, and leaving isn't solving" {
   var player = Player.in_first_scenario()
   expect player.press(up + enter + escape).contains("quiet for 36 s")
