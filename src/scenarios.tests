@@ -24,6 +24,24 @@ test "the tower's orders were sound, so the radio is to blame" {
   expect Morning.new(Script { flights: script.flights, calls: orders }).ends_well()
 }
 
+// A crew's own calls are scripted, so nothing else keeps them to its time on the frequency.
+test "no crew speaks before it has landed, or after it has reached the runway" {
+  scenario = all[each(0..all.size)]
+  original = Morning.new(scenario.script)
+  morning = if each(false, true) {
+    correction.replay(original, scenario.solution)
+  } else {
+    original
+  }
+
+  for call in morning.air {
+    :crew(own) = call.speaker else continue
+    expect morning.moments[call.start].aircraft.any(one => {
+      one.crew.call_sign == own and one.phase is not :landing(_) | :departed(_)
+    })
+  }
+}
+
 fn transcript_of(title: Str) -> Text {
   scenario = all.first_where(candidate => candidate.title == title) else panic("no such scenario")
   transcript.lines(Morning.new(scenario.script).air).map(line => line.text()).join("\n")
