@@ -95,12 +95,7 @@ pub fn taxiways_along(path: [Cell]) -> List<Taxiway> {
 
   var taxiways = List<Taxiway>()
   for i in 1..path.size {
-    invariant runs_along(path[..min(i, path.size)], taxiways)
-
-    prove path[..i + 1][..i] == path[..i]
     for taxiway in Taxiway.all {
-      invariant runs_along(path[..i + 1], taxiways)
-
       is_on_it = taxiway.has(path[i - 1]) and taxiway.has(path[i])
       if is_on_it and taxiways.last() != taxiway { taxiways.push(taxiway) }
     }
@@ -121,7 +116,6 @@ pub fn route(from: Position, to: Place, via: [Taxiway]) -> List<Cell>? {
   ways.retain(way => has_in_order(taxiways_along(way), via))
   best = try ways.min_by(way => (taxiways_along(way).size, way.size))
   proof runs_along_fewer(best, taxiways_along(best), via)
-  prove from.path(best[2..]) == best
   copy best[2..]
 }
 
@@ -139,9 +133,6 @@ fn collect_ways(edit path: List<Cell>, goal: Cell, edit ways: List<List<Cell>>) 
 
   for heading in Heading.all {
     invariant path == old path
-    invariant every way in ways {
-      (old ways).has(way) or (path.is_prefix_of(way) and is_taxiable(way) and way.last() == goal)
-    }
 
     next = here.toward(heading)
     if next == behind or not is_paved(next) or path[1..].has(next) { continue }

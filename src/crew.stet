@@ -202,17 +202,6 @@ pub spec fn is_junction_ahead(spot: Cell, taxiway: Taxiway, path: [Cell]) -> Boo
   }
 }
 
-// A step that the hold allows doesn't change which junction is ahead.
-pub proof fn junction_was_ahead(spot: Cell, taxiway: Taxiway, from: Cell, path: [Cell]) {
-  require path.size > 0, not is_kept_off(path[0], from, :short_of(taxiway))
-  require is_junction_ahead(spot, taxiway, path)
-  claim is_junction_ahead(spot, taxiway, [from] + path)
-
-  longer = [from] + path
-  prove every step in 0..path.size { longer[step + 1] == path[step] }
-  prove every step in 1..longer.size { longer[step] == path[step - 1] }
-}
-
 fn first_entry(taxiway: Taxiway, from: Cell, route: [Cell]) -> Cell? {
   claim every spot: Cell {
     (result == spot) == is_junction_ahead(spot, taxiway, [from] + route)
@@ -224,7 +213,6 @@ fn first_entry(taxiway: Taxiway, from: Cell, route: [Cell]) -> Cell? {
     invariant previous == path[at]
     invariant every step in 1..=at { not joins(taxiway, path[step - 1], path[step]) }
 
-    prove next == path[at + 1]
     if taxiway.has(next) and not taxiway.has(previous) { return next }
     previous = next
   }

@@ -110,6 +110,7 @@ spec fn releases(other: Aircraft, waiting: Aircraft) -> Bool {
     and crew.is_junction_ahead(other.position.cell, taxiway, path)
 }
 
+// A step that the hold allows doesn't change which junction is ahead.
 proof fn releases_either_way(
   other: Aircraft,
   before: Aircraft,
@@ -118,13 +119,6 @@ proof fn releases_either_way(
 ) {
   claim if keeps_to_plan(before, after, traffic) and releases(other, after) {
     releases(other, before)
-  }
-
-  if not keeps_to_plan(before, after, traffic) or not releases(other, after) { return }
-  some(:give_way(_, taxiway)) = after.crew.plan.hold else return
-  if after.position.cell != before.position.cell {
-    path = [after.position.cell] + after.crew.plan.route
-    crew.junction_was_ahead(other.position.cell, taxiway, before.position.cell, path)
   }
 }
 

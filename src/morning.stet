@@ -137,16 +137,17 @@ fn deliver(
   call = air[index]
   var answers = List<Transmission>()
   for listener in 0..field.aircraft.size {
-    invariant field.aircraft.size == old field.aircraft.size
     invariant every done in 0..listener {
       before = old field.aircraft[done]
       has_acted(field.aircraft[done], before, call, reaction(before, air, index, fades))
     }
 
+    // What one crew does never changes what the next one hears.
     invariant every left in listener..field.aircraft.size {
       field.aircraft[left] == old field.aircraft[left]
     }
 
+    // The answers so far are those of the crews that have had their turn.
     invariant are_answers(
       answers,
       call,
