@@ -20,7 +20,7 @@
   over. It doesn't say which pilot is speaking. It lists gaps of 6 s or more.
 - A crew that has asked to taxi, and has no route yet, takes a route that's meant for a call sign
   with the same digits. It answers 2 s late. Your call can be mistaken too, and that second readback
-  needn't fit the gap.
+  needn't fit the gap, and can talk over the first.
 - A crew acts as the call ends. It says "say again" if it heard just its call sign, or taxiways with
   no destination, and "unable" if it can't follow the route. It then keeps its old plan.
 - Of the routes that take the taxiways it heard in order, a crew picks the one with the fewest

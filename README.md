@@ -42,19 +42,52 @@ To win the first morning, press Enter to open it, ↑ for the quiet gap, Enter t
 "Otter 8, taxi to Runway 9 via Charlie", and Enter.
 
 ## What's proved
-- The radio never gives a crew a phrase that wasn't in the call. Which phrases get lost is only
-  tested.
-- A call never sends a crew to a place, or gives it a hold, that it didn't hear. If a call changes a
-  crew's plan, the crew's reply has just the instructions that it heard. Choosing the route, and
-  writing the reply in the transcript, are only tested.
-- Your call goes out only if it, and as long again for the readback, overlaps nothing on the
-  recording. How long a call takes is only tested.
-- No two aircraft on the taxiways or at the gates are ever in the same place.
+Each of these ends with where its proof stops.
+
+- **The radio.** A crew hears just those phrases of a call that nobody talked over and that didn't
+  fade for it, in order. It hears nothing before it has landed, or after it has reached the runway.
+  Every fade and scripted call is taken into account. That the readbacks so far are too, and that
+  each call is delivered once, as it ends, is only tested.
+- **A crew acts only on what it heard.** Its answer and its new plan are those that NOTES.md gives
+  for the phrases that got through. It changes its plan for a call only if it reads back just the
+  instructions that it heard. A crew that reads its whole order back has the plan that a clear radio
+  would have given it. Which call signs sound alike, and how the transcript shows a readback, are
+  only tested.
+- **Routes.** A route that a crew takes is paved and unbroken, and goes to the place that it heard,
+  by the taxiways that it heard, in order. Which of those routes it picks, and that it says "unable"
+  only if there's none, are only tested.
+- **Holds.** Between calls, an aircraft moves only along its route, and never past a hold. Only a
+  crew that's giving way ends a hold by itself, when the very traffic that was named is on the
+  junction ahead. That aircraft do move, every 4 s, and go on once they're free to, is only tested.
+- **The ground.** In every second of every morning, aircraft are on the pavement, and never reverse,
+  jump, pass through each other or share a place. Two that are nose to nose stay so. Noticing that
+  two have met head on, and reporting the first such pair, are only tested.
+- **Your call.** It's replayed only if it, and as long again for the readback, overlaps nothing on
+  the recording, and a later call is still to come. Any such call is accepted, if every call on the
+  recording has some words. A replay is the morning's script with that one call added, however many
+  you tried before. How long a call takes, that Enter sends the one you typed, and that it leaves
+  the past alone are only tested.
+- **Winning.** A try wins just when every aircraft ends up at its destination. A later try never
+  undoes a win. Going back to the menu gives a check mark to that morning if it was won, gives none
+  to another, and takes none away. The keys that lead there, and showing the verdict and the marks,
+  are only tested.
+
+The proofs take the airport's layout as it's written. They're about code that finishes: it isn't
+proved that a morning ends, or that the game never panics. Indexes, arithmetic and a few `require`s
+are checked at run time, unless the compiler can see that they hold.
 
 ## What's only tested
-- Each scenario ends nose to nose if left alone, would have gone well on a clear radio, and has a
-  call that fits a gap and gets every aircraft to its destination.
-- On generated mornings, every misunderstanding leaves a clue in the transcript, a call changes
-  nothing that came before it, and aircraft stay on the pavement and never reverse, jump or swap.
-- The screens and keys, including that a replay has just one call of yours. One test wins the whole
-  game from the keyboard.
+- Each of the six mornings ends nose to nose if left alone, and would have gone well on a clear
+  radio. In each, typing just what the third hint says, at the time that it says, wins.
+- On generated mornings, every misunderstanding leaves a clue in the transcript. Each such morning
+  is also played again from its recording with a slower model of the radio, which must give the same
+  plans, moves and answers.
+- Your call changes nothing that came before it, and its readback comes through clear. That's tried
+  at every second of generated mornings, and of the six with every call that names at most one
+  taxiway. A crew that's waiting for a route can mistake your call and talk over the readback, which
+  none of those calls brings about in the six.
+- The route that a crew picks is the one that a slower search finds.
+- The screens, keys and help. One test wins the whole game from the keyboard, and another presses
+  keys at random.
+
+`stet prove --thorough` checks the proofs, and `stet test --thorough --scripts` runs the tests.
