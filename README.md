@@ -63,10 +63,9 @@ Each of these ends with where its proof stops.
   jump, pass through each other or share a place. Two that are nose to nose stay so. Noticing that
   two have met head on, and reporting the first such pair, are only tested.
 - **Your call.** It's replayed only if it, and as long again for the readback, overlaps nothing on
-  the recording, and a later call is still to come. Any such call is accepted, if every call on the
-  recording has some words. A replay is the morning's script with that one call added, however many
-  you tried before. How long a call takes, that Enter sends the one you typed, and that it leaves
-  the past alone are only tested.
+  the recording, and a later call is still to come. Any such call is accepted. A replay is the
+  morning's script with that one call added, however many you tried before. How long a call takes,
+  that Enter sends the one you typed, and that it leaves the past alone are only tested.
 - **Winning.** A try wins just when every aircraft ends up at its destination. A later try never
   undoes a win. Going back to the menu gives a check mark to that morning if it was won, gives none
   to another, and takes none away. The keys that lead there, and showing the verdict and the marks,

@@ -41,19 +41,16 @@ pub fn replay(original: Morning, correction: Correction) -> Morning {
     }
   }
 
-  // A call is replayed just when it fits, and the recording's last call is still to come. A call
-  // with no words would end a gap too, but no morning has one.
+  // A call is replayed just when it fits, and the recording's last call is still to come.
   spec is_in_gap =
     correction.fits(original.air) and original.air.any(other => correction.start < other.start)
   claim if succeeds {
     is_in_gap and correction.is_only_change(original.script, result.script)
   }
 
-  claim if is_in_gap and original.air.all(other => other.phrases.size > 0) { succeeds }
+  claim if is_in_gap { succeeds }
 
-  prove every other in original.air {
-    if other.phrases.size > 0 { radio.is_on_air(other, other.start) }
-  }
+  prove every other in original.air { radio.is_on_air(other, other.start) }
 
   if correction.refusal_in(original) is some(reason) { fail reason }
   Morning.new(Script {

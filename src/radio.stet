@@ -11,6 +11,7 @@ pub fn Span.overlaps(self, other: Span) -> Bool { max(@start, other.start) < min
 pub type Speaker = tower | crew(CallSign) | vehicle
 
 pub data Transmission { start: Size, speaker: Speaker, phrases: List<Phrase> }
+  where @phrases.size > 0
 
 // The tower puts the call sign first.
 pub fn order(start: Size, to: CallSign, instructions: [Instruction]) -> Transmission {
