@@ -16,7 +16,12 @@ pub data Aircraft { crew: Crew, position: Position, phase: Phase }
 // Whether it takes up a cell. Its crew is on the frequency for just as long.
 pub fn Aircraft.is_present(self) -> Bool { @phase is :on_ground | :nose_to_nose(_, _) }
 
-pub fn Aircraft.is_at(self, spot: Cell) -> Bool { @is_present() and @position.cell == spot }
+pub fn Aircraft.is_at(self, spot: Cell) -> Bool {
+  // The claims that keep aircraft apart go by this too, so it mustn't overlook one.
+  claim result == (@position.cell == spot and @phase is not :landing(_) | :departed(_))
+
+  @is_present() and @position.cell == spot
+}
 
 pub type Ground { pub readonly aircraft: List<Aircraft> = [] }
   // No two aircraft are ever in the same place.
