@@ -120,6 +120,17 @@ test "a draft warns that a crew hasn't landed yet" {
   expect player.press(enter + "3p").contains("Puffin 60 won't be on this frequency.")
 }
 
+// Puffin 60 lands at 0:42. The first call is over by then, and the second has just a word to go.
+test "a crew doesn't answer a call that began before it landed, as the draft warns" {
+  (second, keys) = each((38, "3t1"), (40, "3p"))
+  var player = Player.new()
+  _ = player.press(down + enter + home + right.repeat(second))
+  desk = player.press(enter + keys)
+  _ = player.press(enter)
+  expect player.watch(45 - second).contains("Read back  nothing")
+  expect desk.contains("Puffin 60 won't be on this frequency.")
+}
+
 test "a crew that has reached the runway doesn't answer, as the draft warns" {
   var player = Player.new()
   _ = player.press(down.repeat(5) + enter + home + right.repeat(77))
