@@ -72,6 +72,12 @@ fn morning_of(events: [(Seconds, Event)]) -> Morning {
   Morning.new(script)
 }
 
+fn is_on_frequency(morning: Morning, listener: CallSign, second: Size) -> Bool {
+  morning.moments[second].aircraft.any(one => {
+    one.crew.call_sign == listener and one.phase is not :landing(_) | :departed(_)
+  })
+}
+
 // What a crew heard of a call, worked out a second at a time from the finished recording.
 fn heard_on_recording(morning: Morning, call: Transmission, listener: CallSign) -> List<Phrase> {
   var heard = List<Phrase>(), second = call.start
@@ -80,7 +86,8 @@ fn heard_on_recording(morning: Morning, call: Transmission, listener: CallSign) 
     for _ in 0..phrase.seconds() {
       talking = morning.air.count(other => other.start <= second < other.end())
       is_fading = morning.script.fades.any(fade => fade.crew == listener and fade.span.has(second))
-      if talking > 1 or is_fading { is_lost = true }
+      is_tuned_in = is_on_frequency(morning, listener, second)
+      if talking > 1 or is_fading or not is_tuned_in { is_lost = true }
       second += 1
     }
 
@@ -273,7 +280,7 @@ fn check_readback(replayed: Morning, fix: Correction) {
 
   called = replayed.moments[call.end()].aircraft.first_where(one => one.crew.call_sign == fix.to)
     else panic("there's no such flight")
-  if called.phase is :landing(_) | :departed(_) {
+  if not [call.start, call.end()].all(second => is_on_frequency(replayed, fix.to, second)) {
     expect answers.is_empty()
     return
   }
