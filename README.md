@@ -45,9 +45,10 @@ To win the first morning, press Enter to open it, ↑ for the quiet gap, Enter t
 Each of these ends with where its proof stops.
 
 - **The radio.** A crew hears just those phrases of a call that nobody talked over and that didn't
-  fade for it, in order. It hears nothing before it has landed, or after it has reached the runway.
-  Every fade and scripted call is taken into account. That the readbacks so far are too, and that
-  each call is delivered once, as it ends, is only tested.
+  fade for it, in order. It ignores a call that began before it landed, or that ends after it has
+  reached the runway. Every fade and scripted call is taken into account. That the readbacks so far
+  are too, that each call is delivered just once, and that the recording has every call, is only
+  tested.
 - **A crew acts only on what it heard.** Its answer and its new plan are those that NOTES.md gives
   for the phrases that got through. It changes its plan for a call only if it reads back just the
   instructions that it heard. A crew that reads its whole order back has the plan that a clear radio

@@ -89,7 +89,8 @@ pub fn draft_desk(game: Game, current: Draft) {
 fn warning(game: Game, call: Correction) -> Text? {
   (morning, flight) = (game.morning(), game.flight_called(call.to))
   if call.refusal_in(morning) is some(refusal) { return explanation(refusal) }
-  if not morning.moments[call.transmission().end()].aircraft[flight].is_present() {
+  while_called = morning.moments[call.start..=call.transmission().end()]
+  if not while_called.all(moment => moment.is_on_frequency(call.to)) {
     return "{call.to} won't be on this frequency."
   }
 

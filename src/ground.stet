@@ -74,6 +74,14 @@ pub fn Ground.add(edit self, call_sign: CallSign, place: Place, second: Size) {
   })
 }
 
+pub fn Ground.is_on_frequency(self, call_sign: CallSign) -> Bool {
+  claim result == any one in @aircraft {
+    one.crew.call_sign == call_sign and one.phase is not :landing(_) | :departed(_)
+  }
+
+  @aircraft.any(one => one.crew.call_sign == call_sign and one.is_present())
+}
+
 pub fn Ground.request_taxi(edit self, index: Size) { @aircraft[index].crew.request_taxi() }
 
 pub fn Ground.hear(edit self, index: Size, heard: [Phrase]) -> Reply? {

@@ -33,10 +33,14 @@ const hesitation = 2
 pub fn Morning.new(script: Script) -> Morning {
   claim result.script == script
 
-  // A call reaches the crews only through the radio, with every fade and scripted call in its way.
+  // A call reaches the crews only through the radio, as it ends, with every fade and scripted call
+  // in its way.
   claim never uses crew.Crew.hear except [deliver]
-  claim before deliver(_, on_air, index, fades) {
-    fades == script.fades and script.calls.is_prefix_of(on_air) and index < script.calls.size
+  claim before deliver(_, past, on_air, index, fades) {
+    fades == script.fades
+      and script.calls.is_prefix_of(on_air)
+      and index < script.calls.size
+      and past.size == script.calls[index].end()
   }
 
   var air = copy script.calls, moments = List<Ground>(), field = Ground.new()
@@ -55,7 +59,9 @@ pub fn Morning.new(script: Script) -> Morning {
         ground.is_safe_step(last.aircraft, field.aircraft)
       }
 
-      if call.end() == now { air.append(deliver(edit field, air, index, script.fades)) }
+      if call.end() == now {
+        air.append(deliver(edit field, moments, air, index, script.fades))
+      }
     }
 
     moments.push(field)
@@ -79,10 +85,20 @@ fn has_settled(flights: [Flight], air: [Transmission], moments: [Ground]) -> Boo
 }
 
 // What a crew is to make of air[index]. It goes by what gets through to it, and only from the
-// tower.
-spec fn reaction(to: Aircraft, air: [Transmission], index: Size, fades: [Fade]) -> Reaction {
-  is_from_tower = air.get(index) is some(call) and call.speaker is :tower
-  if not is_from_tower or to.phase is :landing(_) | :departed(_) {
+// tower, and only if it was on the frequency from the start of the call to its end.
+spec fn reaction(
+  to: Aircraft,
+  past: [Ground],
+  air: [Transmission],
+  index: Size,
+  fades: [Fade],
+) -> Reaction {
+  caught_the_start = air.get(index) is some(call)
+    and call.speaker is :tower
+    and past.get(call.start) is some(began)
+    and began.is_on_frequency(to.crew.call_sign)
+
+  if not caught_the_start or to.phase is :landing(_) | :departed(_) {
     return Reaction { reply: none, crew: to.crew }
   }
 
@@ -114,9 +130,11 @@ spec fn is_answer(answer: Transmission, call: Transmission, due: Reaction) -> Bo
     and answer.phrases == reply.phrases(own)
 }
 
-// Has the crews act on air[index], which has just ended, and returns their answers.
+// Has the crews act on air[index], which has just ended, and returns their answers. `past` has the
+// ground at each second before this one.
 fn deliver(
   edit field: Ground,
+  past: [Ground],
   air: [Transmission],
   index: Size,
   fades: [Fade],
@@ -124,14 +142,19 @@ fn deliver(
   // Each crew acts on just what got through to it, and nothing else about its aircraft changes.
   claim field.aircraft.size == old field.aircraft.size
   claim every listener, before in old field.aircraft {
-    has_acted(field.aircraft[listener], before, air[index], reaction(before, air, index, fades))
+    has_acted(
+      field.aircraft[listener],
+      before,
+      air[index],
+      reaction(before, past, air, index, fades),
+    )
   }
 
   // Each crew that has a reply gives it once, and nobody else speaks.
   claim are_answers(
     result,
     air[index],
-    old field.aircraft.map(before => reaction(before, air, index, fades)),
+    old field.aircraft.map(before => reaction(before, past, air, index, fades)),
   )
 
   call = air[index]
@@ -139,7 +162,7 @@ fn deliver(
   for listener in 0..field.aircraft.size {
     invariant every done in 0..listener {
       before = old field.aircraft[done]
-      has_acted(field.aircraft[done], before, call, reaction(before, air, index, fades))
+      has_acted(field.aircraft[done], before, call, reaction(before, past, air, index, fades))
     }
 
     // What one crew does never changes what the next one hears.
@@ -151,7 +174,7 @@ fn deliver(
     invariant are_answers(
       answers,
       call,
-      (old field.aircraft)[..listener].map(before => reaction(before, air, index, fades)),
+      (old field.aircraft)[..listener].map(before => reaction(before, past, air, index, fades)),
     )
 
     own = field.aircraft[listener].crew.call_sign
@@ -160,6 +183,9 @@ fn deliver(
     }
 
     if call.speaker is not :tower { continue }
+
+    // A crew that has landed since the call began has missed its call sign.
+    if not past[call.start].is_on_frequency(own) { continue }
 
     reply = field.hear(listener, radio.heard_by(own, air, index, fades)) else continue
     delay = if call.addressee() == own { 0 } else { hesitation }
