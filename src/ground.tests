@@ -64,6 +64,19 @@ test "a crew that gives way goes on once the traffic has passed" {
   expect ground.cells() == [Place.cargo.cell, Place.gate_2.cell]
 }
 
+// Heron 421 is on the junction below Gate 3 from second 52, and leaves it at 56.
+test "a crew that's told to give way to traffic on the junction goes on once it has passed" {
+  var ground = two_aircraft(:gate_1, :gate_3)
+  ground.tell(0, taxi(:cargo, []))
+  told_at = each(52..56)
+  ground.run_for(told_at)
+  expect ground.aircraft[0].is_at(cell(14, 2))
+
+  ground.tell(1, taxi(:gate_2, []) + [:hold(:give_way(heron, :alpha))])
+  for now in told_at + 1..200 { ground.advance_to(now) }
+  expect ground.cells() == [Place.cargo.cell, Place.gate_2.cell]
+}
+
 test "a crew that gives way to traffic that never comes keeps waiting" {
   var ground = two_aircraft(:gate_1, :gate_3)
   ground.tell(1, taxi(:gate_2, []) + [:hold(:give_way(heron, :alpha))])
