@@ -141,6 +141,13 @@ pub fn Ground.advance_to(edit self, now: Size) {
   // Between calls, a crew does only what it had planned.
   claim every at, before in old @aircraft { keeps_to_plan(before, @aircraft[at], @aircraft) }
 
+  // A crew that's giving way never misses its traffic, however briefly that's on the junction.
+  claim every at, before in old @aircraft {
+    every other, traffic in old @aircraft {
+      if other != at and releases(traffic, before) { @aircraft[at].crew.plan.hold is none }
+    }
+  }
+
   for index in 0..@aircraft.size {
     invariant @aircraft.size == old @aircraft.size
     invariant every at, before in old @aircraft { stays_or_rolls_forward(before, @aircraft[at]) }
