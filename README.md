@@ -58,8 +58,9 @@ Each of these ends with where its proof stops.
   by the taxiways that it heard, in order. Which of those routes it picks, and that it says "unable"
   only if there's none, are only tested.
 - **Holds.** Between calls, an aircraft moves only along its route, and never past a hold. Only a
-  crew that's giving way ends a hold by itself, when the very traffic that was named is on the
-  junction ahead. That aircraft do move, every 4 s, and go on once they're free to, is only tested.
+  crew that's giving way ends a hold by itself, and it does so just when the very traffic that was
+  named is on the junction ahead. That aircraft do move, every 4 s, and go on once they're free to,
+  is only tested.
 - **The ground.** In every second of every morning, aircraft are on the pavement, and never reverse,
   jump, pass through each other or share a place. Two that are nose to nose stay so. Noticing that
   two have met head on, and reporting the first such pair, are only tested.

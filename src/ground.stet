@@ -123,23 +123,11 @@ spec fn releases(other: Aircraft, waiting: Aircraft) -> Bool {
     and crew.is_junction_ahead(other.position.cell, taxiway, path)
 }
 
-// A step that the hold allows doesn't change which junction is ahead.
-proof fn releases_either_way(
-  other: Aircraft,
-  before: Aircraft,
-  after: Aircraft,
-  traffic: [Aircraft],
-) {
-  claim if keeps_to_plan(before, after, traffic) and releases(other, after) {
-    releases(other, before)
-  }
-}
-
 pub fn Ground.advance_to(edit self, now: Size) {
   claim is_safe_step(old @aircraft, @aircraft)
 
   // Between calls, a crew does only what it had planned.
-  claim every at, before in old @aircraft { keeps_to_plan(before, @aircraft[at], @aircraft) }
+  claim every at, before in old @aircraft { keeps_to_plan(before, @aircraft[at], old @aircraft) }
 
   // A crew that's giving way never misses its traffic, however briefly that's on the junction.
   claim every at, before in old @aircraft {
@@ -148,6 +136,27 @@ pub fn Ground.advance_to(edit self, now: Size) {
     }
   }
 
+  // The crews look before anyone moves, since a call may just have told one what to look for.
+  for index in 0..@aircraft.size {
+    invariant @aircraft.size == old @aircraft.size
+    invariant every at, before in old @aircraft {
+      after = @aircraft[at]
+      after == Aircraft { ..before, crew: after.crew }
+        and keeps_to_plan(before, after, old @aircraft)
+    }
+
+    invariant every at, before in old @aircraft {
+      every other in 0..index {
+        if other != at and releases(old @aircraft[other], before) {
+          @aircraft[at].crew.plan.hold is none
+        }
+      }
+    }
+
+    @show_to_other_crews(index)
+  }
+
+  spec looked = @aircraft
   for index in 0..@aircraft.size {
     invariant @aircraft.size == old @aircraft.size
     invariant every at, before in old @aircraft { stays_or_rolls_forward(before, @aircraft[at]) }
@@ -155,9 +164,7 @@ pub fn Ground.advance_to(edit self, now: Size) {
       is_in_place(old @aircraft[left], @aircraft[left])
     }
 
-    invariant every at, before in old @aircraft {
-      keeps_to_plan(before, @aircraft[at], @aircraft[..index])
-    }
+    invariant every at, before in looked { keeps_to_plan(before, @aircraft[at], []) }
 
     // Aircraft take turns, so the first of two to swap would have to move onto the second.
     invariant every first in 0..index {
@@ -170,18 +177,6 @@ pub fn Ground.advance_to(edit self, now: Size) {
 
     @appear_if_due(index, now)
     if now % seconds_per_cell == 0 { @taxi(index, now) }
-    prove every at, before in old @aircraft {
-      keeps_to_plan(before, @aircraft[at], @aircraft[..index])
-    }
-
-    prove every at, before in old @aircraft {
-      if releases(@aircraft[index], @aircraft[at]) { releases(@aircraft[index], before) }
-    } by {
-      releases_either_way(@aircraft[index], before, @aircraft[at], @aircraft[..index])
-    }
-
-    @show_to_other_crews(index)
-    prove @aircraft[..index + 1][index] == @aircraft[index]
   }
 }
 
