@@ -1,4 +1,7 @@
 import ./correction { Correction }
+import ./morning { Flight, Script }
+import ./phrases { CallSign }
+import ./radio
 import ./scenarios
 
 fn picture_of(morning: Morning, now: Size, followed: Size = 0, sent_along: [Cell] = []) -> Text {
@@ -43,4 +46,35 @@ test "a landing aircraft isn't drawn on top of one that's taking off" {
 
   replayed = correction.replay(Morning.new(script), call)
   expect picture_of(replayed, each(64..=74)).lines()[runway_row].contains("1►")
+}
+
+// The numbers of the flights that are drawn on the runway, from west to east.
+fn on_runway(morning: Morning, now: Size) -> List<Int> {
+  row = picture_of(morning, now).lines()[runway_row]
+  row.char_list().filter_map(mark => mark.to_digit(10)).map(digit => Int(digit))
+}
+
+fn otter(number: Size) -> CallSign { CallSign { airline: :otter, number } }
+
+// Flight 1 takes off at second 56, and two more land at around that time, one at each exit.
+test "whenever flights land, none on the runway covers a takeoff or passes through another" {
+  (first, delay) = (each(48..=74), each(0, 3, 30))
+  (one_exit, other_exit) =
+    each((Place.mid_exit, Place.east_exit), (Place.east_exit, Place.mid_exit))
+  morning = Morning.new(Script {
+    flights: [
+      Flight { call_sign: otter(1), from: :gate_1, to: :runway },
+      Flight { call_sign: otter(2), from: one_exit, to: :cargo, appears_at: first },
+      Flight { call_sign: otter(3), from: other_exit, to: :cargo, appears_at: first + delay },
+    ],
+    calls: [radio.order(0, otter(1), [:taxi_to(:runway)])],
+  })
+
+  var before = List<Int>()
+  for now in 0..=morning.last_second() {
+    shown = on_runway(morning, now)
+    expect before.filter(flight => shown.has(flight)) == shown.filter(flight => before.has(flight))
+    if 56 <= now <= 66 { expect shown.has(1) }
+    before = shown
+  }
 }
