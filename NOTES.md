@@ -30,6 +30,7 @@
 - Aircraft move one cell every 4 s, and queue behind each other. Two that are nose to nose stay so.
 - A crew isn't on the frequency before it has landed, or after it has reached the runway. It ignores
   a call unless it's on the frequency from the start of the call to its end.
+- The map shows a landing only while no other aircraft is on the runway.
 - Only the first standoff is reported, once the tower has finished. No call can come after that.
 - In a replay the tower says just what it said before, at the same times. Only the crews react.
 - Any call that gets everyone there wins, even one before the mistake or to a crew that made none.

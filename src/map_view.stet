@@ -16,7 +16,12 @@ pub fn draw(edit frame: Frame, morning: Morning, now: Size, followed: Size, sent
   draw_pavement(edit frame)
   for spot in sent_along { put(edit frame, spot, "•", palette.flight(followed)) }
   draw_trail(edit frame, morning.trail(followed, now), palette.flight(followed))
-  for index, aircraft in morning.moments[now].aircraft {
+
+  // Nothing keeps aircraft apart on the runway, so a landing is shown only while it's alone there.
+  all = morning.moments[now].aircraft
+  is_runway_shared = all.count(aircraft => runway_cell(aircraft, now) is not none) > 1
+  for index, aircraft in all {
+    if is_runway_shared and aircraft.phase is :landing(_) { continue }
     draw_aircraft(edit frame, aircraft, index, now)
   }
 }
@@ -90,18 +95,25 @@ fn draw_trail(edit frame: Frame, trail: [Cell], style: Style) {
 }
 
 fn draw_aircraft(edit frame: Frame, aircraft: Aircraft, index: Size, now: Size) {
-  (spot, style) = (aircraft.position.cell, palette.reversed(palette.flight(index)))
-  taxiing = marker(index, aircraft.position.heading)
+  color = if aircraft.phase is :nose_to_nose(_, _) { palette.alarm } else { palette.flight(index) }
+  style = palette.reversed(color)
+  if aircraft.is_present() {
+    put(edit frame, aircraft.position.cell, marker(index, aircraft.position.heading), style)
+  } else if runway_cell(aircraft, now) is some(spot) {
+    put(edit frame, spot, marker(index, :east), style)
+  }
+}
 
-  // The landing and takeoff rolls are only for show.
+// Where the aircraft is in its landing or takeoff roll, if that's on the map. It's only for show.
+fn runway_cell(aircraft: Aircraft, now: Size) -> Cell? {
   roll = match aircraft.phase {
-    :on_ground => return put(edit frame, spot, taxiing, style)
-    :nose_to_nose(_, _) => return put(edit frame, spot, taxiing, palette.reversed(palette.alarm))
+    :on_ground | :nose_to_nose(_, _) => return none
     :landing(due) => -cells_rolled(max(due - now, 0))
     :departed(since) => cells_rolled(now - since)
   }
 
-  put(edit frame, cell(spot.x + roll, runway_row), marker(index, :east), style)
+  x = aircraft.position.cell.x + roll
+  if 0 <= x <= east_edge { cell(x, runway_row) } else { none }
 }
 
 fn cells_rolled(seconds: Int) -> Int { seconds * seconds / 6 }
