@@ -52,18 +52,19 @@ Each of these ends with where its proof stops.
 - **A crew acts only on what it heard.** Its answer and its new plan are those that NOTES.md gives
   for the phrases that got through. It changes its plan for a call only if it reads back just the
   instructions that it heard. A crew that reads its whole order back has the plan that a clear radio
-  would have given it. Which call signs sound alike, and how the transcript shows a readback, are
-  only tested.
+  would have given it. Which call signs sound alike, that a crew waits for a route only after it has
+  asked for one, and how the transcript shows a readback, are only tested.
 - **Routes.** A route that a crew takes is paved and unbroken, and goes to the place that it heard,
   by the taxiways that it heard, in order. Which of those routes it picks, and that it says "unable"
-  only if there's none, are only tested.
+  only if there's none that doesn't cross itself, are only tested.
 - **Holds.** Between calls, an aircraft moves only along its route, and never past a hold. Only a
   crew that's giving way ends a hold by itself, and it does so just when the very traffic that was
   named is on the junction ahead. That aircraft do move, every 4 s, and go on once they're free to,
   is only tested.
 - **The ground.** In every second of every morning, aircraft are on the pavement, and never reverse,
   jump, pass through each other or share a place. Two that are nose to nose stay so. Noticing that
-  two have met head on, and reporting the first such pair, are only tested.
+  two have met head on, reporting the first such pair, and the landings and takeoffs that the map
+  draws, are only tested.
 - **Your call.** It's replayed only if it, and as long again for the readback, overlaps nothing on
   the recording, and a later call is still to come. Any such call is accepted. A replay is the
   morning's script with that one call added, however many you tried before. How long a call takes,

@@ -21,7 +21,7 @@ fn window_start(center: Int, size: Int, total: Int) -> Int {
   (center - size / 2).clamp(0, max(total - size, 0))
 }
 
-// A replay doesn't give away how it ends.
+// A replay shows no call before it has begun.
 fn last_shown_second(game: Game) -> Size {
   if game.mode is :replaying(_, _) { game.now } else { game.morning().last_second() }
 }
