@@ -131,6 +131,8 @@ pub fn heard_by(
         .map(done => air[index].phrases[done])
 
     span = air[index].phrase_span(at)
+
+    // These are the very seconds that `is_clear` looks at.
     prove span.start == begins(air[index], at) and span.end == begins(air[index], at + 1)
     if not has_faded(listener, fades, span) and not is_stepped_on(air, index, span) {
       heard.push(phrase)
