@@ -1,15 +1,6 @@
 # Notes
 
 ## Open questions
-- Does the readback have to fit the gap too? SPEC.md only says that the correction must. Here both
-  must, since a readback that steps on the next call would start a new misunderstanding.
-- May a crew that's waiting for a route mistake your call, and talk over the readback? Here it may,
-  though in none of the six mornings does it get the chance. The alternative is to refuse the call.
-- Should a crew still ask to taxi once your call has given it a route? Here it does, even if it has
-  left the gate that it names. The alternative is to drop that request from the replay.
-- May a route cross itself? Here it may not, so a crew says "unable" to a full lap of the field.
-- Should the runway take one aircraft at a time? Here a takeoff never waits for a landing, and the
-  map hides the landing. Making it wait could change which calls win.
 - Should a replay keep its ending secret? Here a last "quiet for 30 s" gives away that a standoff
   will be reported. The alternative is to count the quiet up as it passes.
 
@@ -27,23 +18,28 @@
   crew, and shows only in that crew's answer, or in its silence.
 - The transcript has all of the tower's words, but only noise for anyone else's that were talked
   over. It doesn't say which pilot is speaking. It lists gaps of 6 s or more.
+- The readback must fit the gap too, since one that stepped on the next call would start a new
+  misunderstanding.
 - A crew that has asked to taxi, and has no route yet, takes a route that's meant for a call sign
   with the same digits. It answers 2 s late. Your call can be mistaken too, and that second readback
   needn't fit the gap, and can talk over the first.
 - A crew acts as the call ends. It says "say again" if it heard just its call sign, or taxiways with
   no destination, and "unable" if it can't follow the route. It then keeps its old plan.
 - Of the routes that take the taxiways it heard in order, a crew picks the one with the fewest
-  taxiways, and then the shortest. A route never crosses itself. A new route ends any hold.
+  taxiways, and then the shortest. A new route ends any hold.
+- A route may not cross itself, so a crew says "unable" to a full lap of the field.
 - A crew that's giving way goes on once that traffic is on the junction ahead. If the traffic has
   already passed, or goes another way, it waits for good.
 - Aircraft move one cell every 4 s, and queue behind each other. Two that are nose to nose stay so,
   though their crews still read orders back.
 - A crew isn't on the frequency before it has landed, or after it has reached the runway. It ignores
   a call unless it's on the frequency from the start of the call to its end.
-- The map shows a landing only while no other aircraft is on the runway.
+- A takeoff doesn't wait for a landing. The map shows a landing only while no other aircraft is on
+  the runway.
 - Only the first standoff is reported, once the tower has finished. No call can come after that.
 - In a replay the tower says just what it said before, at the same times, and the crews make the
-  same requests. Only their answers and their moves change.
+  same requests. Only their answers and their moves change. So a crew still asks to taxi after your
+  call has given it a route, even if it has left the gate that it names.
 - Any call that gets everyone there wins, even one before the mistake or to a crew that made none.
   You can try as often as you like, and each try starts from the original morning.
 - Nothing is saved. The menu's check marks last until you quit.
