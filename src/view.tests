@@ -2,6 +2,7 @@
 import ./draft { Draft }
 import ./phrases { CallSign }
 import ./scenarios
+import ./transcript
 
 const up = "\x1b[A"
 const down = "\x1b[B"
@@ -37,6 +38,19 @@ fn Player.watch(edit self, beats: Size) -> Text {
   }
 
   @press("")
+}
+
+// The position of the radio strip among the screen's rows. The transcript is right below it.
+fn strip_row(screen: Str) -> Size {
+  screen.lines().find_where(row => row.starts_with(" Radio ")) else panic("there's no strip")
+}
+
+fn strip_on(screen: Str) -> Text { screen.lines()[strip_row(screen)] }
+
+// The rows of the transcript that have anything on them. The screen's last row lists the keys.
+fn transcript_on(screen: Str) -> List<Text> {
+  rows = screen.lines()
+  rows[strip_row(screen) + 1..rows.size - 1].filter(row => not row.is_blank()).map(row => "{row}")
 }
 
 test "a scenario opens at the standoff" {
@@ -105,6 +119,44 @@ test "a bad call says who's stranded, and the next call replaces it" {
   // If the hold were still there, releasing it this late would keep the two apart.
   screen = player.press(right.repeat(30) + enter + "2c" + enter + end)
   expect screen.contains("Heron 421 is facing Otter 8.") and not screen.contains("hold position")
+}
+
+test "a replay lists a quiet only once the call that ends it has begun" {
+  var player = Player.in_first_scenario()
+  _ = player.press(up + enter + "2c" + enter + right.repeat(5))
+  for second in 42..=71 {
+    screen = player.press(right)
+    expect screen.lines()[0].ends_with(transcript.clock(second))
+    expect transcript_on(screen).last() == "► 0:39 pilot  continue taxi, Otter 8"
+    expect not screen.contains("quiet")
+  }
+
+  expect transcript_on(player.press(right)).last_items(2) == [
+    "  0:42        · · · quiet for 30 s · · ·",
+    "► 1:12 pilot  Heron 421, we're nose to nose with Otter 8!",
+  ]
+}
+
+test "the arrows skip a replay's quiets, and stop on the recording's" {
+  var player = Player.in_first_scenario()
+  expect player.press(up + enter + "2c" + enter + down).contains("► 0:39 pilot")
+  expect player.press(down).contains("► 1:12 pilot")
+  expect player.press(up).lines()[0].ends_with("0:39")
+
+  expect player.press("r" + up + down).contains("► 0:36        · · · quiet for 36 s")
+  expect player.press(down + up).contains("► 0:36        · · · quiet for 36 s")
+}
+
+test "a replay that loses has scrolled as far as one that wins, and neither lists a quiet" {
+  screens = ["2c", "2trc"].map(keys => {
+    var player = Player.in_first_scenario()
+    player.press(up + enter + keys + enter + right.repeat(19))
+  })
+
+  expect screens.all(screen => screen.lines()[0].ends_with("0:55"))
+  columns = screens.map(screen => strip_on(screen).char_list().find('┃'))
+  expect columns[0] is not none and columns[0] == columns[1]
+  expect screens.all(screen => not screen.contains("quiet"))
 }
 
 test "a draft warns of an impossible route, and can be undone or canceled" {
