@@ -1,9 +1,5 @@
 # Notes
 
-## Open questions
-- Should a replay keep its ending secret? Here a last "quiet for 30 s" gives away that a standoff
-  will be reported. The alternative is to count the quiet up as it passes.
-
 ## Rules that must always hold
 1. A crew acts only on what it heard.
 2. Every misunderstanding leaves a clue in the transcript.
@@ -12,6 +8,8 @@
 5. Every scenario ends nose to nose if I do nothing, and has a call that gets every aircraft to its
    destination.
 6. Aircraft stay on the pavement, and never reverse, jump or pass through each other.
+7. A replay's transcript and radio strip show nothing that's still to come, beyond the rest of a
+   transmission that has begun.
 
 ## Other rules
 - A phrase is heard whole or not at all. An overlap takes it from everyone. A fade takes it from one
@@ -40,6 +38,9 @@
 - In a replay the tower says just what it said before, at the same times, and the crews make the
   same requests. Only their answers and their moves change. So a crew still asks to taxi after your
   call has given it a route, even if it has left the gate that it names.
+- A replay lists a quiet only once the call that ends it has begun, and ↑ and ↓ skip its quiets. Its
+  radio strip scrolls as if it would never end. A transmission is listed whole as it begins, with
+  the brackets or noise for any words that will be talked over.
 - Any call that gets everyone there wins, even one before the mistake or to a crew that made none.
   You can try as often as you like, and each try starts from the original morning.
 - Nothing is saved. The menu's check marks last until you quit.

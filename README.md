@@ -29,7 +29,7 @@ It needs a UTF-8 terminal of at least 80 by 24.
 
 | Key | What it does |
 |-|-|
-| ↑ ↓ | Steps a line of the transcript |
+| ↑ ↓ | Steps a line of the transcript, or in a replay, a transmission |
 | ← →, Home, End | Steps a second, or jumps to an end |
 | Space | Plays or pauses |
 | 1 to 5 | Follows a flight: `•` is where it was sent, and `━` where it went |

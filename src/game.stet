@@ -77,12 +77,18 @@ pub fn Game.go_to(edit self, second: Int) {
   @is_playing = false
 }
 
+// The lines that the player steps through. Stopping at a replay's quiet would give away that a call
+// is still to come.
+fn Game.stops(self) -> List<transcript.Line> {
+  @lines().filter(line => line.speaker is not none or @mode is not :replaying(_, _))
+}
+
 pub fn Game.go_to_next_line(edit self) {
-  if @lines().first_where(line => line.span.start > @now) is some(next) { @go_to_line(next) }
+  if @stops().first_where(line => line.span.start > @now) is some(next) { @go_to_line(next) }
 }
 
 pub fn Game.go_to_previous_line(edit self) {
-  if @lines().last_where(line => line.span.start < @now) is some(previous) { @go_to_line(previous) }
+  if @stops().last_where(line => line.span.start < @now) is some(previous) { @go_to_line(previous) }
 }
 
 // The map follows the flight that the line names, unless its name was lost in noise.

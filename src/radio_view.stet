@@ -28,7 +28,11 @@ fn last_shown_second(game: Game) -> Size {
 
 fn draw_strip(edit frame: Frame, game: Game) {
   morning = game.morning()
-  first = window_start(game.now, frame.columns - strip_label.size, morning.moments.size)
+  width = frame.columns - strip_label.size
+
+  // A replay scrolls as if it would never end, so as not to give away when it will.
+  length = if game.mode is :replaying(_, _) { game.now + width } else { morning.moments.size }
+  first = window_start(game.now, width, length)
   frame.put(0, 0, strip_label, palette.strong)
   for second in first..=last_shown_second(game) {
     (mark, style) = if second == game.now {
@@ -60,7 +64,7 @@ fn activity(air: [Transmission], second: Int) -> (Str, Style) {
 }
 
 fn draw_transcript(edit frame: Frame, game: Game) {
-  lines = game.lines().filter(line => line.span.start <= last_shown_second(game))
+  lines = game.lines().filter(line => line.known_from() <= last_shown_second(game))
   current = transcript.line_at(lines, game.now)
   var rows = List<List<Run>>(), current_row = 0
   for index, line in lines {

@@ -64,6 +64,11 @@ pub fn text_of(pieces: [Piece]) -> Text { pieces.map(piece => piece.text).join("
 
 pub fn Line.text(self) -> Text { text_of(@pieces) }
 
+// The second from which a listener knows of the line. A quiet is known only once a call ends it.
+pub fn Line.known_from(self) -> Int {
+  if @speaker is none { @span.end } else { @span.start }
+}
+
 // The recording doesn't say which crew is talking. The player has to go by the call sign.
 pub fn Line.voice(self) -> Str {
   match @speaker {

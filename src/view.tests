@@ -188,7 +188,7 @@ test "a crew that has reached the runway doesn't answer, as the draft warns" {
   _ = player.press(down.repeat(5) + enter + home + right.repeat(77))
   expect player.press(enter + "2p").contains("Puffin 60 won't be on this frequency.")
   _ = player.press(enter)
-  screen = player.watch(10)
+  screen = player.watch(11)
   expect screen.contains("1:17 YOU    Puffin 60, hold position")
   expect screen.contains("1:20        · · · quiet for 8 s")
 }
