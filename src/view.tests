@@ -137,6 +137,14 @@ test "a replay lists a quiet only once the call that ends it has begun" {
   ]
 }
 
+test "a replay shows nothing of a call in the second before it begins" {
+  var player = Player.in_first_scenario()
+  screen = player.press(up + enter + "2c" + enter + right.repeat(35))
+  expect screen.lines()[0].ends_with("1:11")
+  expect not transcript_on(screen).any(row => row.contains("nose to nose"))
+  expect strip_on(screen).ends_with("┃")
+}
+
 test "the arrows skip a replay's quiets, and stop on the recording's" {
   var player = Player.in_first_scenario()
   expect player.press(up + enter + "2c" + enter + down).contains("► 0:39 pilot")
