@@ -53,6 +53,21 @@ fn transcript_on(screen: Str) -> List<Text> {
   rows[strip_row(screen) + 1..rows.size - 1].filter(row => not row.is_blank()).map(row => "{row}")
 }
 
+// The words on the desk between these two, however they're wrapped.
+fn desk_between(screen: Str, before: Str, after: Str) -> Text {
+  rows = screen.lines()[..strip_row(screen)]
+  words = rows.flat_map(row => row.words().list()).join(" ")
+  (_, some(rest)) = words.cut_text(before) else panic("there's no {before} in {screen}")
+  (between, _) = rest.cut_text(after)
+  between.trim()
+}
+
+fn ordered_on(screen: Str) -> Text { desk_between(screen, "• Ordered", "Read back") }
+
+fn read_back_on(screen: Str) -> Text { desk_between(screen, "Read back", "━ Went") }
+
+fn draft_on(screen: Str) -> Text { desk_between(screen, "“", "”") }
+
 test "a scenario opens at the standoff" {
   var player = Player.in_first_scenario()
   screen = player.press("")
@@ -165,6 +180,35 @@ test "a replay that loses has scrolled as far as one that wins, and neither list
   columns = screens.map(screen => strip_on(screen).char_list().find('┃'))
   expect columns[0] is not none and columns[0] == columns[1]
   expect screens.all(screen => not screen.contains("quiet"))
+}
+
+test "the desk shows a long readback's call sign, and the transcript stays where it is" {
+  var player = Player.new()
+  _ = player.press(down + down + enter + home + right.repeat(46) + enter + "2p" + enter)
+  early = player.press(home + right.repeat(10))
+  screen = player.press(right.repeat(70) + "2")
+  expect read_back_on(screen)
+    == "taxi to Gate 2 via Bravo, Delta, give way to Otter 8 at Delta, Heron 412"
+  expect strip_row(screen) == strip_row(early)
+}
+
+test "a long call is shown whole, as a draft and once it's sent" {
+  var player = Player.in_first_scenario()
+  route = "taxi to Cargo via Bravo, Delta, Alpha, Echo, Bravo, Foxtrot, Alpha"
+  drafted = player.press(up + enter + "1tcbdaebfa")
+  expect draft_on(drafted) == "Heron 421, {route}" and drafted.contains("It fits: 22 s")
+  sent = player.press(enter + right.repeat(11))
+  expect ordered_on(sent) == route and read_back_on(sent) == "{route}, Heron 421"
+}
+
+test "a draft that's too long for the desk loses its middle" {
+  var player = Player.in_first_scenario()
+  screen = player.press(up + enter + "2tr" + "ab".repeat(30) + "f")
+  shown = draft_on(screen)
+  expect shown.starts_with("Otter 8, taxi to Runway 9") and shown.contains(" … ")
+  expect shown.ends_with("Alpha, Bravo, Foxtrot")
+  expect screen.contains("Too long: 130 s with the readback, and this gap has 36 s left.")
+  expect player.press(enter) == screen
 }
 
 test "a draft warns of an impossible route, and can be undone or canceled" {
