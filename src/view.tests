@@ -1,4 +1,5 @@
 // These tests play the game by its keys, with no terminal.
+import ./comparison
 import ./draft { Draft }
 import ./phrases { CallSign }
 import ./scenarios
@@ -209,6 +210,119 @@ test "a draft that's too long for the desk loses its middle" {
   expect shown.ends_with("Alpha, Bravo, Foxtrot")
   expect screen.contains("Too long: 130 s with the readback, and this gap has 36 s left.")
   expect player.press(enter) == screen
+}
+
+// The strip and the row of keys aren't part of it.
+fn transcript_height(screen: Str) -> Int { screen.lines().size - strip_row(screen) - 2 }
+
+// Whether `shown` is the start and the end of `whole`, with a mark for the words in between.
+fn is_shortened(shown: Str, whole: Str) -> Bool {
+  (start, some(ending)) = shown.cut_text(" … ") else return false
+  whole.starts_with("{start} ") and whole[start.size..].ends_with(" {ending}")
+}
+
+// Steps through the whole morning, following one flight.
+fn Player.check_desk(edit self, flight: Size) {
+  opening = @press("{home}{flight + 1}")
+  game = @app.game else panic("no morning is open")
+  for now in 0..game.morning().last_second() {
+    screen = @press(if now == 0 { "" } else { right })
+    due = comparison.compare(game.morning(), flight, now)
+    for (shown, pieces) in [
+      (ordered_on(screen), due.ordered),
+      (read_back_on(screen), due.read_back),
+    ] {
+      expect shown == if pieces.is_empty() { "nothing" } else { transcript.text_of(pieces) }
+    }
+
+    went = desk_between(screen, "━ Went", "Radio")
+    expect went == due.went or is_shortened(went, due.went)
+    expect strip_row(screen) == strip_row(opening) and transcript_height(screen) >= 5
+  }
+
+  expect strip_row(@press(end)) == strip_row(opening)
+}
+
+test "all through the six mornings, mended or not, the desk shows whole orders and readbacks" {
+  index = each(0..scenarios.all.size)
+  scenario = scenarios.all[index]
+  var player = Player.new()
+  _ = player.press(down.repeat(index) + enter)
+  if each(false, true) {
+    words = transcript.text_of(transcript.recorded([scenario.solution.transmission()], 0))
+    flights = scenario.script.flights.map(flight => flight.call_sign)
+    keys = keys_for(words, :crew, flights) else panic("“{words}” can't be typed")
+    _ = player.press(home + right.repeat(scenario.solution.start) + enter + keys + enter)
+  }
+
+  player.check_desk(each(0..scenario.script.flights.size))
+}
+
+fn Player.drafted_words(self) -> Text {
+  some(game) = @app.game else panic("no morning is open")
+  :drafting(current, _) = game.mode else panic("there's no draft")
+  current.words()
+}
+
+fn Player.offered(self, pick: u8) -> draft.Choice {
+  some(game) = @app.game else panic("no morning is open")
+  choices = game.choices()
+  choices[pick % choices.size]
+}
+
+// First Light has the longest gap. Unless `may_be_unable`, the crew can follow the route.
+test "the desk shows all of any call that fits, and of its readback" (
+  is_heron: Bool,
+  to_cargo: Bool,
+  picks: [u8; 24],
+  may_be_unable: Bool,
+  extra_columns: u8,
+) {
+  var player = Player.in_first_scenario()
+  player.session.resize((80 + extra_columns % 20, 24))
+  flight = if is_heron { 0 } else { 1 }
+  _ = player.press(up + enter + "{flight + 1}t{if to_cargo { "c" } else { "r" }}")
+  for pick in picks {
+    screen = player.press("{player.offered(pick).key}")
+    expect draft_on(screen) == player.drafted_words()
+    if screen.contains("Too long") or (screen.contains("can't get there") and not may_be_unable) {
+      _ = player.press(backspace)
+    }
+  }
+
+  expect player.press(enter).contains("YOU")
+  player.check_desk(flight)
+}
+
+test "the wordiest call that fits is shown whole" {
+  var player = Player.in_first_scenario()
+  screen = player.press(up + enter + "1tr" + "cf".repeat(7))
+  expect draft_on(screen) == player.drafted_words()
+  expect player.press("c").contains("Too long")
+  expect player.press(backspace + enter).contains("YOU")
+  player.check_desk(0)
+}
+
+test "on any screen, a draft shows what I last typed, and loses words only for lack of room" (
+  picks: [u8; 80],
+  extra_columns: u8,
+  extra_rows: u8,
+) {
+  var player = Player.in_first_scenario()
+  columns = 80 + extra_columns % 40
+  player.session.resize((columns, 24 + extra_rows % 4))
+  _ = player.press(up + enter + "2tr")
+  for pick in picks {
+    choice = player.offered(pick)
+    screen = player.press("{choice.key}")
+    (shown, whole) = (draft_on(screen), player.drafted_words())
+    expect shown.ends_with(choice.label) and transcript_height(screen) >= 5
+    expect ["It fits", "Too long", "can't get there"].any(status => screen.contains(status))
+    if shown != whole {
+      expect is_shortened(shown, whole)
+      expect transcript_height(screen) == 5 and shown.size > 2 * columns
+    }
+  }
 }
 
 test "a draft warns of an impossible route, and can be undone or canceled" {
