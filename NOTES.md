@@ -10,6 +10,7 @@
 6. Aircraft stay on the pavement, and never reverse, jump or pass through each other.
 7. A replay's transcript and radio strip show nothing that's still to come, beyond the rest of a
    transmission that has begun.
+8. A readback on the desk always shows how it ends, and my draft always shows what I last typed.
 
 ## Other rules
 - A phrase is heard whole or not at all. An overlap takes it from everyone. A fade takes it from one
@@ -41,6 +42,10 @@
 - A replay lists a quiet only once the call that ends it has begun, and ↑ and ↓ skip its quiets. Its
   radio strip scrolls as if it would never end. A transmission is listed whole as it begins, with
   the brackets or noise for any words that will be talked over.
+- The desk wraps its rows, and words that still can't fit go from the middle, marked "…". It has five
+  rows, so the transcript doesn't jump as you step. Only a long draft makes it taller, and never
+  leaves the transcript fewer than five. It shows a readback as soon as the order begins, even in a
+  replay.
 - Any call that gets everyone there wins, even one before the mistake or to a crew that made none.
   You can try as often as you like, and each try starts from the original morning.
 - Nothing is saved. The menu's check marks last until you quit.

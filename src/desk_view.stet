@@ -9,8 +9,11 @@ import ./palette
 import ./radio_view
 import ./transcript { Piece }
 import ./phrases
+import ./wrapping
 
-const desk_rows = 3
+const desk_rows = 5
+const margin = 1
+const label_columns = 13
 
 pub fn flight_strips(game: Game) {
   morning = game.morning()
@@ -36,38 +39,56 @@ pub fn flight_strips(game: Game) {
   }
 }
 
-// The desk is always the same height, so that the transcript below it doesn't jump.
-fn desk(title: Str, style: Style, children: fn()) {
+// The desk keeps its height while the clock can move, so that the transcript below it doesn't jump.
+fn desk(title: Str, style: Style, rows: Size, children: fn()) {
   ui.canvas(height: :fixed(1), (edit frame) => {
     frame.put(0, 0, "─".repeat(frame.columns), palette.faint)
     frame.put(1, 0, " {title} ", style)
   })
 
-  ui.column(height: :fixed(desk_rows), padding: (1, 0), children: children)
+  ui.column(height: :fixed(rows), padding: (margin, 0), children: children)
 }
 
-pub fn comparison_desk(game: Game) {
+pub fn comparison_desk(game: Game, columns: Size) {
   compared = comparison.compare(game.morning(), game.followed, game.now)
-  desk(
-    "{game.scenario.script.flights[game.followed].call_sign}",
-    palette.flight(game.followed),
-    () => {
-      labeled_row(game, "• Ordered", compared.ordered)
-      labeled_row(game, "  Read back", compared.read_back)
-      labeled_row(game, "━ Went", [Piece { text: compared.went }])
-    },
-  )
+
+  // Two rows hold any route that a crew can follow. The order may use all but one of the rest.
+  read_back = labeled_rows(game, "  Read back", compared.read_back, columns, 2)
+  left = desk_rows - read_back.size
+  ordered = labeled_rows(game, "• Ordered", compared.ordered, columns, left - 1)
+  went = labeled_rows(game, "━ Went", [Piece { text: compared.went }], columns, left - ordered.size)
+  title = "{game.scenario.script.flights[game.followed].call_sign}"
+  desk(title, palette.flight(game.followed), desk_rows, () => {
+    for row in ordered + read_back + went { ui.styled_text(row, wraps: false) }
+  })
 }
 
-fn labeled_row(game: Game, label: Str, pieces: [Piece]) {
-  var runs: List<Run> = [Run { text: label.pad_end(13), style: palette.faint }]
+fn labeled_rows(
+  game: Game,
+  label: Str,
+  pieces: [Piece],
+  columns: Size,
+  max_rows: Size,
+) -> List<List<Run>> {
+  var runs = radio_view.runs_of(game, pieces)
   if pieces.is_empty() { runs.push(Run { text: "nothing", style: palette.faint }) }
-  ui.styled_text(runs + radio_view.runs_of(game, pieces), wraps: false)
+  var rows = wrapping.fit(runs, columns - 2 * margin - label_columns, max_rows)
+  for index in 0..rows.size {
+    heading = if index == 0 { label } else { "" }
+    rows[index].insert(0, Run { text: heading.pad_end(label_columns), style: palette.faint })
+  }
+
+  rows
 }
 
-pub fn draft_desk(game: Game, current: Draft) {
-  desk("Your call, at {transcript.clock(game.now)}", palette.strong, () => {
-    ui.label("“{current.words()}”", style: palette.strong)
+// The clock stands still during a draft, so a long one may grow the desk, up to `max_rows`.
+pub fn draft_desk(game: Game, current: Draft, columns: Size, max_rows: Size) {
+  rows_below = 2  // for the keys on offer, and the prompt
+  quoted = Run { text: "“{current.words()}”", style: palette.strong }
+  words = wrapping.fit([quoted], columns - 2 * margin, max_rows - rows_below)
+  title = "Your call, at {transcript.clock(game.now)}"
+  desk(title, palette.strong, max(desk_rows, words.size + rows_below), () => {
+    for row in words { ui.styled_text(row, wraps: false) }
     var offered = List<Run>()
     if current is :route(_, _, _) { offered.push(Run { text: "via  ", style: palette.faint }) }
     for choice in game.choices() {
@@ -113,7 +134,12 @@ pub fn explanation(refusal: Refusal) -> Text {
 
 pub fn verdict_desk(game: Game) {
   if game.morning().ends_well() {
-    return desk("Everyone got there", palette.success, () => ui.text(game.scenario.findings))
+    return desk(
+      "Everyone got there",
+      palette.success,
+      desk_rows,
+      () => ui.text(game.scenario.findings),
+    )
   }
 
   var stranded = List<Text>()
@@ -122,5 +148,5 @@ pub fn verdict_desk(game: Game) {
     stranded.push("{flight.call_sign} is {comparison.status(game.morning(), index, game.now)}.")
   }
 
-  desk("That didn't do it", palette.alarm, () => ui.text(stranded.join(" ")))
+  desk("That didn't do it", palette.alarm, desk_rows, () => ui.text(stranded.join(" ")))
 }

@@ -15,8 +15,13 @@ import ./transcript
 // How long a second of the morning takes to play.
 const playback_second = 125ms
 
+const min_transcript_rows = 5
+
+// The title bar, the desk's title, the radio strip and the key bar.
+const bar_rows = 4
+
 // A key may set `notice`, for the caller to show in a dialog.
-pub fn show(edit game: Game, edit notice: Notice?) {
+pub fn show(edit game: Game, edit notice: Notice?, columns: Size, rows: Size) {
   title_bar(game)
   ui.row(height: :fixed(map_view.rows), () => {
     ui.canvas(width: :fixed(map_view.columns), (edit frame) => {
@@ -27,11 +32,12 @@ pub fn show(edit game: Game, edit notice: Notice?) {
   })
 
   if game.mode is :drafting(current, _) {
-    desk_view.draft_desk(game, current)
+    max_rows = rows - map_view.rows - bar_rows - min_transcript_rows
+    desk_view.draft_desk(game, current, columns, max_rows)
   } else if game.has_verdict() {
     desk_view.verdict_desk(game)
   } else {
-    desk_view.comparison_desk(game)
+    desk_view.comparison_desk(game, columns)
   }
 
   radio_view.show(game)

@@ -34,7 +34,7 @@ pub fn show(edit app: App) {
     if columns < min_columns or rows < min_rows {
       ui.text("Make the terminal at least {min_columns} by {min_rows}, or press q to quit.")
     } else {
-      menu_or_game(edit app)
+      menu_or_game(edit app, columns, rows)
     }
   })
 
@@ -43,9 +43,9 @@ pub fn show(edit app: App) {
   notice_dialog(edit app)
 }
 
-fn menu_or_game(edit app: App) {
+fn menu_or_game(edit app: App, columns: Size, rows: Size) {
   edit game = app.game else return menu_view.show(edit app)
-  game_view.show(edit game, edit app.notice)
+  game_view.show(edit game, edit app.notice, columns, rows)
   if (game.is_won() and ui.is_pressed(:enter)) or ui.is_pressed(:escape) { app.return_to_menu() }
 }
 
