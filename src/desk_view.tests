@@ -1,3 +1,5 @@
+import ./morning
+import ./radio
 import ./scenarios
 
 test "a draft warns that a crew is off the frequency just when it won't answer" {
@@ -14,4 +16,31 @@ test "a draft warns that a crew is off the frequency just when it won't answer" 
 
     expect (warning(game, call) == "{to} won't be on this frequency.") == not is_answered
   }
+}
+
+// The landing is at 0:20. The departure is at 0:56, the soonest that any flight can reach the
+// runway.
+test "the warning goes by both the first and the last second of the call" {
+  arrival = phrases.CallSign { airline: :heron, number: 421 }
+  departure = phrases.CallSign { airline: :otter, number: 8 }
+  script = morning.Script {
+    flights: [
+      morning.Flight { call_sign: arrival, from: :east_exit, to: :gate_1, appears_at: 20 },
+      morning.Flight { call_sign: departure, from: :gate_1, to: :runway },
+    ],
+    calls: [
+      radio.order(0, departure, [:taxi_to(:runway)]),
+      radio.Transmission { start: 90, speaker: :vehicle, phrases: [:remark("ahem")] },
+    ],
+  }
+
+  game = Game.new(scenarios.Scenario { ..scenarios.all[0], script })
+  expect game.morning().moments[56].aircraft[1].phase == :departed(56)
+
+  (to, start, is_off) =
+    each((arrival, 19, true), (arrival, 20, false), (departure, 52, false), (departure, 53, true))
+
+  call = Correction { start, to, instructions: [:hold(:position)] }
+  expect call.transmission().seconds() == 3
+  expect warning(game, call) == if is_off { "{to} won't be on this frequency." } else { none }
 }
