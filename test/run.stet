@@ -1,5 +1,5 @@
 // Types into the built program, PROGRAM, on a terminal of its own, and checks what it draws.
-// It wins the first scenario, and quits.
+// It types a very long draft, wins the first scenario, and quits.
 import exec
 import net
 import settings
@@ -33,6 +33,16 @@ fn main() {
   wait_for(terminal, edit screen, "nose to nose with Otter 8")
   terminal.add("\x1b[A".bytes)
   wait_for(terminal, edit screen, "► 0:36")
+  terminal.add("\r2tr".bytes)
+  for _ in 0..20 {
+    terminal.add("{"ab".repeat(24)}ef".bytes)
+    wait_for(terminal, edit screen, "Foxtrot”")
+    terminal.add("c".bytes)
+    wait_for(terminal, edit screen, "Charlie”")
+  }
+
+  terminal.add("\x1b".bytes)
+  wait_for(terminal, edit screen, "Read back")
   terminal.add("\r2trc\r".bytes)
   wait_for(terminal, edit screen, "via Charlie, Otter 8")
   terminal.add("\x1b[F".bytes)
