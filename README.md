@@ -89,7 +89,13 @@ are checked at run time, unless the compiler can see that they hold.
   taxiway. A crew that's waiting for a route can mistake your call and talk over the readback, which
   none of those calls brings about in the six.
 - The route that a crew picks is the one that a slower search finds.
-- The screens, keys and help. One test wins the whole game from the keyboard, and another presses
-  keys at random.
+- A replay's transcript and radio strip show nothing that's still to come, beyond the rest of a
+  transmission that has begun. That's tried at every second of 40 replays, from all six mornings.
+- The desk shows whole orders and readbacks, in the six mornings and after generated calls, and a
+  draft of any length shows what you last typed. The transcript doesn't jump as you step, and keeps
+  at least five rows.
+- The draft warns unless the crew is on the frequency from the call's start to its end.
+- The rest of the screens, keys and help. One test wins the whole game from the keyboard, and
+  another presses keys at random.
 
 `stet prove --thorough` checks the proofs, and `stet test --thorough --scripts` runs the tests.
