@@ -1,5 +1,9 @@
 # Notes
 
+## Open questions
+- On coming to "Morning 418", should Backspace and then `7` give 417? It gives 7, since the first
+  digit since I came to the row replaces the old number, and a Backspace isn't a digit.
+
 ## Rules that must always hold
 1. A crew acts only on what it heard.
 2. Every misunderstanding leaves a clue in the transcript.
@@ -11,6 +15,10 @@
 7. A replay's transcript and radio strip show nothing that's still to come, beyond the rest of a
    transmission that has begun.
 8. A readback on the desk always shows how it ends, and my draft always shows what I last typed.
+9. A number always gives the same morning, on any machine, whatever I played before.
+10. Each of the 999 numbered mornings ends nose to nose if I do nothing, leaves a clue in the
+    transcript, and is won by typing what its third hint says.
+11. What the hints and findings say is true of that morning.
 
 ## Other rules
 - A phrase is heard whole or not at all. An overlap takes it from everyone. A fade takes it from one
@@ -49,3 +57,34 @@
 - Any call that gets everyone there wins, even one before the mistake or to a crew that made none.
   You can try as often as you like, and each try starts from the original morning.
 - Nothing is saved. The menu's check marks last until you quit.
+
+### The menu's numbered row
+- The first digit since you came to the row, from another row or from a morning, replaces the old
+  number. A leading 0 and a fourth digit are ignored. With no digit left, Enter does nothing.
+- Leaving a numbered morning that you've won since you opened it moves the row on to the next number,
+  though 999 stays. Winning Rush Hour moves on to this row.
+- The row has a check mark if its number was won in this run. The closing line counts only the six.
+- Started with anything but a number from 1 to 999, the game gives that range, and exits with 2.
+
+### A numbered morning
+- Numbers 1 to 299 have three aircraft, 300 to 599 four, and the rest five.
+- A crew asks to taxi before the tower gives it a route, and speaks only while on the frequency. No
+  two flights share a call sign, start at the same stand (a gate or Cargo), or are bound for the same
+  one.
+- Left alone, just two aircraft end nose to nose, and that's reported by 3:00. On a clear radio,
+  everyone would have got there.
+- One misunderstanding is the cause: undo it alone, and everyone gets there. It's words lost in a
+  fade, words talked over, a call sign talked over, or an order taken by a similar call sign. Each
+  kind is the cause in at least 150 mornings, in no fixed rotation.
+- Below 600, nothing else is misheard. From 600, one more order is, harmlessly: undo that alone, and
+  the standoff remains.
+- The briefing doesn't give the cause away. Nor do the flights: similar call signs also turn up in at
+  least 100 mornings where they aren't the cause.
+- Some call that you can type, begun after the order that went wrong, wins at each of three seconds
+  running. In at least half of the mornings, saying that order again word for word wins at no second,
+  even one before the order.
+- No two mornings differ only in call signs, chatter and timing.
+- The first hint gives the time of the order that went wrong, the second the crew to call, and the
+  third that call, at the first of its three seconds. The findings give the order's time, the crew
+  that was misled, and the words that it lost or the call sign that it mistook. From 600, they name
+  the harmless mix-up too. All are shown whole at 80 by 24.
