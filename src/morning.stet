@@ -237,6 +237,16 @@ pub fn Morning.ends_well(self) -> Bool {
   true
 }
 
+// The flights that end up facing another.
+pub fn Morning.nose_to_nose(self) -> List<Size> {
+  var flights = List<Size>()
+  for index, aircraft in @moments[@last_second()].aircraft {
+    if aircraft.phase is :nose_to_nose(_, _) { flights.push(index) }
+  }
+
+  flights
+}
+
 // The cells that a flight has been on up to this second, in order.
 pub fn Morning.trail(self, flight: Size, second: Size) -> List<airport.Cell> {
   var cells = @moments[..second + 1].map(moment => moment.aircraft[flight].position.cell)

@@ -31,7 +31,7 @@ const otter = CallSign { airline: :otter, number: 8 }
 const petrel = CallSign { airline: :petrel, number: 305 }
 const puffin = CallSign { airline: :puffin, number: 60 }
 
-fn request(start: Size, from: CallSign, place: Str) -> Transmission {
+pub fn request(start: Size, from: CallSign, place: Str) -> Transmission {
   Transmission {
     start,
     speaker: :crew(from),
@@ -39,11 +39,11 @@ fn request(start: Size, from: CallSign, place: Str) -> Transmission {
   }
 }
 
-fn stand_by(start: Size, to: CallSign) -> Transmission {
+pub fn stand_by(start: Size, to: CallSign) -> Transmission {
   Transmission { start, speaker: :tower, phrases: [:call_sign(to), :remark("stand by")] }
 }
 
-fn chatter(start: Size, speaker: Speaker, words: Str) -> Transmission {
+pub fn chatter(start: Size, speaker: Speaker, words: Str) -> Transmission {
   Transmission {
     start,
     speaker,

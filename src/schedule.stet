@@ -1,0 +1,173 @@
+// Makes up a morning that goes well on a clear radio. The tower hands out routes by lot, and then
+// changes its orders until nobody meets head on. So some of its words matter, and can be lost.
+import random { Rng }
+import ./airport { Place, Taxiway }
+import ./morning { Flight, Morning, Script }
+import ./phrases { CallSign, Instruction, taxi }
+import ./radio { Transmission }
+import ./scenarios
+import ./traffic { Journey }
+
+// The taxiways between Alpha and Bravo.
+pub const links: [Taxiway; 4] = [:charlie, :delta, :echo, :foxtrot]
+
+// The tower sends nobody further than this, in cells.
+const longest_route = 42
+
+// How many changes the tower tries before it gives a morning up.
+const patience = 12
+
+const small_talk: [Str; 8] = [
+  "there's a swan on the grass again",
+  "is it always this foggy?",
+  "tug's kettle is on",
+  "I can't see my own bumper",
+  "who left a ladder by the fence?",
+  "going for diesel",
+  "radio check",
+  "that's not a cone, it's a heron",
+]
+
+type Words = request(Size) | stand_by(Size) | order(Size, List<Instruction>) | chatter(Text)
+
+// One call, after some seconds of quiet. Its flight is given by its position in the schedule.
+data Turn { pause: Size, words: Words }
+
+data Schedule { flights: List<Flight>, turns: List<Turn> }
+
+// A morning in which everyone gets there, or none if this try came to nothing.
+pub fn draw(edit rng: Rng, journeys: [Journey], call_signs: [CallSign]) -> Morning? {
+  var flights = List.filled_by(journeys.size, index => {
+    Flight { call_sign: call_signs[index], from: journeys[index].from, to: journeys[index].to }
+  })
+
+  rng.shuffle(edit flights)
+  var schedule = Schedule { flights, turns: first_turns(edit rng, flights) }
+  var played = Morning.new(schedule.script())
+  for _ in 0..patience {
+    var stuck = played.nose_to_nose()
+    if stuck.is_empty() { break }
+    rng.shuffle(edit stuck)
+    changed = schedule.keeping_apart(edit rng, stuck[0], stuck[1])
+    replayed = Morning.new(changed.script())
+    if stranded(replayed) < stranded(played) { (schedule, played) = (changed, replayed) }
+  }
+
+  if played.ends_well() { played } else { none }
+}
+
+fn stranded(played: Morning) -> Size {
+  var count = 0
+  for flight in 0..played.script.flights.size {
+    if not played.has_arrived(flight, played.last_second()) { count += 1 }
+  }
+
+  count
+}
+
+// Each crew asks to taxi, and gets a route at once, or after it has stood by for a while.
+fn first_turns(edit rng: Rng, flights: [Flight]) -> List<Turn> {
+  var turns = List<Turn>(), waiting: Size? = none
+  for index, flight in flights {
+    turns.push(Turn { pause: if index == 0 { 0 } else { pause(edit rng) }, words: :request(index) })
+    if waiting is none and index + 1 < flights.size and rng.below(3) == 0 {
+      turns.push(Turn { pause: 0, words: :stand_by(index) })
+      waiting = index
+      continue
+    }
+
+    turns.push(Turn { pause: rng.below(2), words: :order(index, any_route(edit rng, flight)) })
+    if rng.below(6) == 0 {
+      remark = small_talk[rng.below(small_talk.size)]
+      turns.push(Turn { pause: pause(edit rng), words: :chatter(remark) })
+    }
+
+    if waiting is some(held) and (index + 1 == flights.size or rng.below(3) > 0) {
+      turns.push(Turn {
+        pause: pause(edit rng),
+        words: :order(held, any_route(edit rng, flights[held])),
+      })
+
+      waiting = none
+    }
+  }
+
+  turns
+}
+
+// Even a short pause leaves room for a readback that's 2 s late. A long one has room for a call.
+fn pause(edit rng: Rng) -> Size {
+  if rng.below(3) == 0 { 8 + rng.below(8) } else { 3 + rng.below(2) }
+}
+
+// One of the ways that the tower would send this flight.
+fn any_route(edit rng: Rng, flight: Flight) -> List<Instruction> {
+  loop {
+    (link, second_link) = (links[rng.below(links.size)], links[rng.below(links.size)])
+    via: List<Taxiway> = if flight.to is :runway {
+      [:alpha, link, :bravo]
+    } else if not traffic.is_stand(flight.from) {
+      [:bravo, link, :alpha]
+    } else if link == second_link {
+      [:alpha]
+    } else {
+      [link, :bravo, second_link]
+    }
+
+    way = airport.route(flight.from.start(), flight.to, via) else continue
+    if way.size <= longest_route { return taxi(flight.to, via) }
+  }
+}
+
+// Has the flight take another route, or give way to `other`. That's either part of its first order,
+// or a later call.
+fn Schedule.keeping_apart(self, edit rng: Rng, flight: Size, other: Size) -> Schedule {
+  at = @turns.find_last_where(turn => turn.words is :order(called, _) and called == flight)
+    else panic("a flight has no order")
+  :order(_, given) = @turns[at].words else panic("that turn is no order")
+  (route, via) = (given.filter(part => part is not :hold(_)), phrases.taxiways_in(given))
+  is_giving_way = not via.is_empty() and rng.below(2) == 0
+  change: List<Instruction> = if is_giving_way {
+    [:hold(:give_way(@flights[other].call_sign, via[rng.below(via.size)]))]
+  } else {
+    any_route(edit rng, @flights[flight])
+  }
+
+  var turns = copy @turns
+  if rng.below(2) == 0 {
+    turns[at].words = :order(flight, if is_giving_way { route + change } else { change })
+  } else {
+    // It waits for the end of an exchange, so it never comes between a request and its answer.
+    var later = at + 1 + rng.below(turns.size - at)
+    if turns[later - 1].words is :request(_) { later += 1 }
+    turns.insert(later, Turn { pause: pause(edit rng), words: :order(flight, change) })
+  }
+
+  Schedule { flights: @flights, turns }
+}
+
+// Gives each call its time, with room after an order for its readback.
+fn Schedule.script(self) -> Script {
+  var script = Script { flights: @flights, calls: [] }, quiet_from = 0
+  for turn in @turns {
+    start = quiet_from + turn.pause
+    call = @transmission(turn.words, start)
+    quiet_from = call.end() + if turn.words is :order(_, _) { call.seconds() } else { 0 }
+    script.calls.push(call)
+    if turn.words is :request(flight) and not traffic.is_stand(@flights[flight].from) {
+      script.flights[flight].appears_at = start
+    }
+  }
+
+  script
+}
+
+fn Schedule.transmission(self, words: Words, start: Size) -> Transmission {
+  match words {
+    :request(flight) =>
+      scenarios.request(start, @flights[flight].call_sign, @flights[flight].from.title)
+    :stand_by(flight) => scenarios.stand_by(start, @flights[flight].call_sign)
+    :order(flight, instructions) => radio.order(start, @flights[flight].call_sign, instructions)
+    :chatter(remark) => scenarios.chatter(start, :vehicle, remark)
+  }
+}
