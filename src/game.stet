@@ -61,8 +61,7 @@ pub fn Game.morning(self) -> Frozen<Morning> {
 pub fn Game.lines(self) -> List<transcript.Line> { transcript.lines(@morning().air) }
 
 pub fn Game.flight_called(self, call_sign: CallSign) -> Size {
-  @scenario.script.flights.find_where(flight => flight.call_sign == call_sign)
-    else panic("a scenario names a flight that it doesn't have")
+  @scenario.script.flight_called(call_sign)
 }
 
 pub fn Game.follow(edit self, flight: Size) {

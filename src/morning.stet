@@ -11,6 +11,11 @@ pub data Flight { call_sign: CallSign, from: Place, to: Place, appears_at: Size 
 
 pub data Script { flights: List<Flight>, calls: List<Transmission>, fades: List<Fade> = [] }
 
+pub fn Script.flight_called(self, call_sign: CallSign) -> Size {
+  @flights.find_where(flight => flight.call_sign == call_sign)
+    else panic("a script names a flight that it doesn't have")
+}
+
 pub type Morning {
   pub readonly script: Script,
   // Everything that was said, in order.
@@ -28,7 +33,7 @@ spec fn are_safe_steps(moments: [Ground]) -> Bool {
 
 // A crew that takes someone else's call is slow to answer, so the end of its readback, which is its
 // call sign, outlasts the right crew's and gets onto the recording.
-const hesitation = 2
+pub const hesitation = 2
 
 pub fn Morning.new(script: Script) -> Morning {
   claim result.script == script

@@ -25,6 +25,11 @@ pub fn Transmission.addressee(self) -> CallSign? {
   if @speaker is :tower and @phrases.first() is some(:call_sign(called)) { called } else { none }
 }
 
+// Whether the tower is telling a crew what to do, and not just to stand by.
+pub fn Transmission.is_order(self) -> Bool {
+  @addressee() is not none and @phrases.any(phrase => phrase is :instruction(_))
+}
+
 pub fn Transmission.seconds(self) -> Size { @phrases.sum(phrase => phrase.seconds()) }
 
 pub fn Transmission.end(self) -> Size { @start + @seconds() }
