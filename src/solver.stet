@@ -1,0 +1,72 @@
+// Looks for calls that mend a morning.
+import ./airport
+import ./correction { Correction, Refusal }
+import ./morning { Morning }
+import ./phrases { Instruction, taxi }
+import ./radio { Transmission }
+import ./schedule { links }
+
+// A call has to win at this many seconds running, so that it doesn't hang on one.
+const leeway = 3
+
+// A short call that wins at its own second and the next two, and begins after `after`. It tries
+// only the start of each gap, and only the crews that end nose to nose, so it may miss one.
+pub fn winning_call(original: Morning, after: Size) -> Correction? {
+  stuck = original.nose_to_nose()
+  for start in original.air.map(call => call.end()).filter(end => end > after) {
+    for flight in stuck {
+      for instructions in worth_trying(original, flight, stuck, start) {
+        call = Correction { start, to: original.script.flights[flight].call_sign, instructions }
+        if always_wins(original, call) { return call }
+      }
+    }
+  }
+
+  none
+}
+
+// The flight might stop, give way on a taxiway that's ahead of it, or go by another.
+fn worth_trying(
+  original: Morning,
+  flight: Size,
+  stuck: [Size],
+  now: Size,
+) -> List<List<Instruction>> {
+  (flights, aircraft) = (original.script.flights[..], original.moments[now].aircraft[flight])
+  if aircraft.phase is not :on_ground or aircraft.crew.plan.destination is none { return [] }
+
+  ahead = airport.taxiways_along(aircraft.crew.plan.route)
+  var calls: List<List<Instruction>> = [[:hold(:position)]]
+  for other in stuck.filter(other => other != flight) {
+    for taxiway in ahead {
+      calls.push([:hold(:give_way(flights[other].call_sign, taxiway))])
+    }
+  }
+
+  for link in links { calls.push(taxi(flights[flight].to, [link])) }
+  calls
+}
+
+// The last second is tried first, since a call that's too long or too late fails there.
+fn always_wins(original: Morning, call: Correction) -> Bool {
+  for delay in reverse 0..leeway {
+    if not wins(original, Correction { ..copy call, start: call.start + delay }) { return false }
+  }
+
+  true
+}
+
+fn wins(original: Morning, call: Correction) -> Bool {
+  correction.replay(original, call).ends_well() catch Refusal(_) { false }
+}
+
+// Whether saying the order again, word for word, wins at any second, even one before the order.
+pub fn can_just_repeat(original: Morning, order: Transmission) -> Bool {
+  to = order.addressee() else panic("an order is for nobody")
+  instructions = phrases.instructions_in(order.phrases)
+  for start in 0..original.last_second() {
+    if wins(original, Correction { start, to, instructions: copy instructions }) { return true }
+  }
+
+  false
+}
