@@ -15,7 +15,7 @@ pub const links: [Taxiway; 4] = [:charlie, :delta, :echo, :foxtrot]
 const longest_route = 42
 
 // How many changes the tower tries before it gives a morning up.
-const patience = 12
+const patience = 6
 
 const small_talk: [Str; 8] = [
   "there's a swan on the grass again",
@@ -42,18 +42,22 @@ pub fn draw(edit rng: Rng, journeys: [Journey], call_signs: [CallSign]) -> Morni
   })
 
   rng.shuffle(edit flights)
-  var schedule = Schedule { flights, turns: first_turns(edit rng, flights) }
-  var played = Morning.new(schedule.script())
+  schedule = Schedule { flights, turns: first_turns(edit rng, flights) }
+  played = Morning.new(schedule.script())
+  if played.ends_well() { return played }
+
+  // It's quicker to start again than to untangle more than two.
+  var stuck = played.nose_to_nose()
+  if stuck.size != 2 or stranded(played) > 2 { return none }
+  ending = played.moments[played.last_second()].aircraft
+  met_on = airport.taxiways_along(stuck.map(flight => ending[flight].position.cell)).first()
   for _ in 0..patience {
-    var stuck = played.nose_to_nose()
-    if stuck.is_empty() { break }
     rng.shuffle(edit stuck)
-    changed = schedule.keeping_apart(edit rng, stuck[0], stuck[1])
-    replayed = Morning.new(changed.script())
-    if stranded(replayed) < stranded(played) { (schedule, played) = (changed, replayed) }
+    changed = Morning.new(schedule.keeping_apart(edit rng, stuck[0], stuck[1], met_on).script())
+    if changed.ends_well() { return changed }
   }
 
-  if played.ends_well() { played } else { none }
+  none
 }
 
 fn stranded(played: Morning) -> Size {
@@ -70,7 +74,7 @@ fn first_turns(edit rng: Rng, flights: [Flight]) -> List<Turn> {
   var turns = List<Turn>(), waiting: Size? = none
   for index, flight in flights {
     turns.push(Turn { pause: if index == 0 { 0 } else { pause(edit rng) }, words: :request(index) })
-    if waiting is none and index + 1 < flights.size and rng.below(3) == 0 {
+    if waiting is none and index + 1 < flights.size and rng.below(2) == 0 {
       turns.push(Turn { pause: 0, words: :stand_by(index) })
       waiting = index
       continue
@@ -121,21 +125,25 @@ fn any_route(edit rng: Rng, flight: Flight) -> List<Instruction> {
 
 // Has the flight take another route, or give way to `other`. That's either part of its first order,
 // or a later call.
-fn Schedule.keeping_apart(self, edit rng: Rng, flight: Size, other: Size) -> Schedule {
+fn Schedule.keeping_apart(
+  self,
+  edit rng: Rng,
+  flight: Size,
+  other: Size,
+  met_on: Taxiway?,
+) -> Schedule {
   at = @turns.find_last_where(turn => turn.words is :order(called, _) and called == flight)
     else panic("a flight has no order")
   :order(_, given) = @turns[at].words else panic("that turn is no order")
-  (route, via) = (given.filter(part => part is not :hold(_)), phrases.taxiways_in(given))
-  is_giving_way = not via.is_empty() and rng.below(2) == 0
-  change: List<Instruction> = if is_giving_way {
-    [:hold(:give_way(@flights[other].call_sign, via[rng.below(via.size)]))]
+  change: List<Instruction> = if met_on is some(taxiway) and rng.below(2) == 0 {
+    [:hold(:give_way(@flights[other].call_sign, taxiway))]
   } else {
     any_route(edit rng, @flights[flight])
   }
 
   var turns = copy @turns
-  if rng.below(2) == 0 {
-    turns[at].words = :order(flight, if is_giving_way { route + change } else { change })
+  if rng.below(3) == 0 {
+    turns[at].words = :order(flight, if change[0] is :hold(_) { given + change } else { change })
   } else {
     // It waits for the end of an exchange, so it never comes between a request and its answer.
     var later = at + 1 + rng.below(turns.size - at)

@@ -1,0 +1,139 @@
+// There are only 999 numbered mornings, so every rule in NOTES.md is tried on every one.
+import ./airport { Place }
+import ./correction { Refusal }
+import ./mishearing { Mishearing }
+import ./phrases { Instruction }
+import ./transcript
+import ./radio
+
+fn check_flights(number: Number, script: Script) {
+  flights = script.flights[..]
+  expect flights.size == if number < 300 { 3 } else if number < 600 { 4 } else { 5 }
+  for flight in flights {
+    expect flights.count(other => other.call_sign == flight.call_sign) == 1
+  }
+
+  for stand in [Place.gate_1, :gate_2, :gate_3, :cargo] {
+    expect flights.count(flight => flight.from == stand) <= 1
+    expect flights.count(flight => flight.to == stand) <= 1
+  }
+}
+
+fn check_manners(played: Morning) {
+  for call in played.air {
+    if call.speaker is :crew(own) {
+      expect played.moments[call.start..=call.end()].all(moment => moment.is_on_frequency(own))
+    }
+  }
+
+  for order in played.script.calls.filter(call => call.is_order()) {
+    called = order.addressee() else panic("an order is for nobody")
+    expect played.air.any(call => {
+      call.speaker == :crew(called)
+        and call.phrases.has(:request_taxi)
+        and call.end() <= order.start
+    })
+  }
+}
+
+fn check_standoff(original: Morning) {
+  ending = original.moments[original.last_second()].aircraft
+  expect ending.count(aircraft => aircraft.phase is :nose_to_nose(_, _)) == 2
+  report = transcript.lines(original.air).last() else panic("nobody speaks")
+  expect report.text().contains("we're nose to nose") and report.span.end <= 180
+
+  orders = original.script.calls.filter(call => call.speaker is :tower)
+  expect Morning.new(Script { flights: original.script.flights, calls: orders }).ends_well()
+}
+
+// Returns the cause.
+fn check_mishearings(original: Morning) -> Mishearing {
+  all = mishearing.all_in(original)
+  expect all.size == 1
+  expect all[0].undone_in(original.script).ends_well()
+
+  // Each leaves a clue, and nothing else looks like one.
+  for order in original.script.calls.filter(call => call.is_order()) {
+    is_misheard = all.any(one => one.order == order)
+    expect mishearing.looks_clean(original, order.start) == not is_misheard
+  }
+
+  for line in transcript.lines(original.air) {
+    if line.pieces.any(piece => piece.is_stepped_on) {
+      expect all.any(one => -1 <= line.span.start - one.order.start <= one.order.seconds() + 2)
+    }
+  }
+
+  all[0]
+}
+
+fn check_solution(original: Morning, cause: Mishearing, solution: Correction) {
+  expect solution.start > cause.order.start
+  for start in solution.start..solution.start + 3 {
+    mended = correction.replay(original, Correction { ..copy solution, start })
+    expect mended.ends_well()
+    check_manners(mended)
+  }
+}
+
+fn can_be_repeated(original: Morning, order: radio.Transmission) -> Bool {
+  to = order.addressee() else panic("an order is for nobody")
+  for start in 0..=original.last_second() {
+    again = Correction { start, to, instructions: phrases.instructions_in(order.phrases) }
+    expect again.transmission().phrases == order.phrases
+    replayed = correction.replay(original, again) catch Refusal(_) { continue }
+    if replayed.ends_well() { return true }
+  }
+
+  false
+}
+
+// What the rules about the whole collection need to know of one morning.
+data Summary {
+  cause: Kind,
+  has_similar_call_signs: Bool,
+  can_be_repeated: Bool,
+  journeys: List<(Int, Int)>,
+}
+
+fn checked(number: Number) -> Summary {
+  found = numbered(number)
+  original = Morning.new(found.script())
+  check_flights(number, original.script)
+  check_manners(original)
+  check_standoff(original)
+  cause = check_mishearings(original)
+  check_solution(original, cause, found.solution)
+
+  flights = original.script.flights[..]
+  Summary {
+    cause: cause.kind,
+    has_similar_call_signs: flights.any(flight => {
+      flights.count(other => other.call_sign.sounds_like(flight.call_sign)) > 1
+    }),
+    can_be_repeated: can_be_repeated(original, cause.order),
+    journeys: flights.map(flight => (Int(flight.from), Int(flight.to))).sorted(),
+  }
+}
+
+test "all 999 mornings keep the rules, each by itself and as a collection" {
+  set_time_limit(20m)
+  all = List.filled_by(999, index => checked(index + 1))
+
+  for kind in Kind.all { expect all.count(one => one.cause == kind) >= 150 }
+  expect all.count(one => one.has_similar_call_signs and one.cause is not :similar_call_sign) >= 100
+  expect all.count(one => not one.can_be_repeated) >= 500
+
+  // Two mornings with different journeys differ in more than call signs, chatter and timing.
+  expect Set.of(all.map(one => one.journeys)).size == 999
+
+  // In a fixed rotation, a cause would tell you the one that comes some mornings later.
+  for period in 1..=500 {
+    var matches = 0
+    for index in period..999 {
+      if all[index].cause == all[index - period].cause { matches += 1 }
+    }
+
+    expect matches < (999 - period) / 2
+  }
+}
