@@ -4,6 +4,7 @@
 // to what's accepted, gives them others. Draw only with `below` and `shuffle`, whose results are
 // the same on every machine and in every release of Stet.
 import random { Rng }
+import ./airport { Position }
 import ./correction { Correction }
 import ./mix_up { Kind, MixUp }
 import ./morning { Morning, Script }
@@ -14,14 +15,10 @@ import ./traffic { Number }
 // The standoff's report is over by this second.
 const latest_report = 180
 
-pub data Puzzle {
-  // The morning with nothing misheard.
-  sound: Script,
-  cause: MixUp,
-  solution: Correction,
-}
+const first_with_harmless_mix_up = 600
 
-pub fn Puzzle.script(self) -> Script { @cause.added_to(@sound) }
+// The script has the mix-ups in it.
+pub data Puzzle { script: Script, cause: MixUp, harmless: MixUp?, solution: Correction }
 
 pub fn numbered(number: Number) -> Puzzle uses nothing {
   var rng = random.new(number)
@@ -37,23 +34,51 @@ pub fn numbered(number: Number) -> Puzzle uses nothing {
     rng.shuffle(edit names)
     journeys = line_ups[rng.below(line_ups.size)]
     clear = schedule.draw(edit rng, journeys, names) else continue
-    if puzzle_from(edit rng, clear, must_be_hard) is some(found) { return found }
+    if puzzle_from(edit rng, number, clear, must_be_hard) is some(found) { return found }
   }
 }
 
-fn puzzle_from(edit rng: Rng, clear: Morning, must_be_hard: Bool) -> Puzzle? {
+fn puzzle_from(edit rng: Rng, number: Number, clear: Morning, must_be_hard: Bool) -> Puzzle? {
   if not mix_up.are_all_that_went_wrong([], clear) { return none }
   for cause in likely_causes(edit rng, clear.script) {
-    original = Morning.new(cause.added_to(copy clear.script))
+    var original = Morning.new(cause.added_to(copy clear.script)), harmless: MixUp? = none
     if not is_standoff(original, [cause]) { continue }
+    if number >= first_with_harmless_mix_up {
+      extra = harmless_beside(edit rng, cause, clear.script, original) else continue
+      (original, harmless) = (Morning.new(extra.added_to(original.script)), extra)
+    }
 
     order = original.script.calls[cause.order]
     if must_be_hard and solver.can_just_repeat(original, order) { continue }
     solution = solver.winning_call(original, order.start) else continue
-    return Puzzle { sound: clear.script, cause, solution }
+    return Puzzle { script: original.script, cause, harmless, solution }
   }
 
   none
+}
+
+// A mix-up in another order, which strands nobody by itself, and leaves the standoff as it is.
+fn harmless_beside(edit rng: Rng, cause: MixUp, sound: Script, caused: Morning) -> MixUp? {
+  var others = mix_up.possible_in(caused.script).filter(other => other.order != cause.order)
+  rng.shuffle(edit others)
+
+  // Lost words come last, since some word can nearly always be spared.
+  others.sort_by(other => other.kind is :fade | :words_talked_over)
+  for other in others {
+    both = Morning.new(other.added_to(copy caused.script))
+    is_harmless = is_standoff(both, [cause, other])
+      and standoff_in(both) == standoff_in(caused)
+      and Morning.new(other.added_to(copy sound)).ends_well()
+    if is_harmless { return other }
+  }
+
+  none
+}
+
+// Which flights end nose to nose, and where.
+fn standoff_in(played: Morning) -> List<(Size, Position)> {
+  ending = played.moments[played.last_second()].aircraft
+  played.nose_to_nose().map(flight => (flight, ending[flight].position))
 }
 
 // The mix-ups that are worth trying. Lost words bring about a standoff far more often than a call

@@ -36,9 +36,14 @@ fn check_manners(played: Morning) {
   }
 }
 
+fn stuck_in(played: Morning) -> List<(phrases.CallSign, airport.Cell)> {
+  played.moments[played.last_second()].aircraft
+    .filter(aircraft => aircraft.phase is :nose_to_nose(_, _))
+    .map(aircraft => (aircraft.crew.call_sign, aircraft.position.cell))
+}
+
 fn check_standoff(original: Morning) {
-  ending = original.moments[original.last_second()].aircraft
-  expect ending.count(aircraft => aircraft.phase is :nose_to_nose(_, _)) == 2
+  expect stuck_in(original).size == 2
   report = transcript.lines(original.air).last() else panic("nobody speaks")
   expect report.text().contains("we're nose to nose") and report.span.end <= 180
 
@@ -47,10 +52,15 @@ fn check_standoff(original: Morning) {
 }
 
 // Returns the cause.
-fn check_mishearings(original: Morning) -> Mishearing {
+fn check_mishearings(number: Number, original: Morning) -> Mishearing {
   all = mishearing.all_in(original)
-  expect all.size == 1
-  expect all[0].undone_in(original.script).ends_well()
+  expect all.size == if number < 600 { 1 } else { 2 }
+  causes = all.filter(one => one.undone_in(original.script).ends_well())
+  expect causes.size == 1
+  for harmless in all.filter(one => one != causes[0]) {
+    expect harmless.order != causes[0].order
+    expect stuck_in(harmless.undone_in(copy original.script)) == stuck_in(original)
+  }
 
   // Each leaves a clue, and nothing else looks like one.
   for order in original.script.calls.filter(call => call.is_order()) {
@@ -64,7 +74,7 @@ fn check_mishearings(original: Morning) -> Mishearing {
     }
   }
 
-  all[0]
+  causes[0]
 }
 
 fn check_solution(original: Morning, cause: Mishearing, solution: Correction) {
@@ -98,11 +108,11 @@ data Summary {
 
 fn checked(number: Number) -> Summary {
   found = numbered(number)
-  original = Morning.new(found.script())
+  original = Morning.new(found.script)
   check_flights(number, original.script)
   check_manners(original)
   check_standoff(original)
-  cause = check_mishearings(original)
+  cause = check_mishearings(number, original)
   check_solution(original, cause, found.solution)
 
   flights = original.script.flights[..]
