@@ -20,7 +20,7 @@ const first_with_harmless_mix_up = 600
 // The script has the mix-ups in it.
 pub data Puzzle { script: Script, cause: MixUp, harmless: MixUp?, solution: Correction }
 
-pub fn numbered(number: Number) -> Puzzle uses nothing {
+pub fn find(number: Number) -> Puzzle uses nothing {
   var rng = random.new(number)
   line_ups = traffic.line_ups_for(number)
 

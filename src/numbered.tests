@@ -1,9 +1,12 @@
 // There are only 999 numbered mornings, so every rule in NOTES.md is tried on every one.
+import codec
+import sha256
 import ./airport { Place }
-import ./correction { Refusal }
+import ./correction { Correction, Refusal }
 import ./mishearing { Mishearing }
-import ./phrases { Instruction }
-import ./transcript
+import ./mix_up { Kind }
+import ./morning { Morning, Script }
+import ./phrases
 import ./radio
 
 fn check_flights(number: Number, script: Script) {
@@ -86,6 +89,34 @@ fn check_solution(original: Morning, cause: Mishearing, solution: Correction) {
   }
 }
 
+fn check_hints(scenario: Scenario, cause: Mishearing) {
+  expect scenario.hints == [
+    "The order that went wrong is at {transcript.clock(cause.order.start)}.",
+    "The crew to call is {scenario.solution.to}.",
+  ]
+}
+
+// The findings tell of the cause, and then of any other mishearing, which they call harmless.
+fn check_findings(findings: Str, original: Morning, cause: Mishearing) {
+  (first, rest) = findings.cut_text("The other mix-up was harmless.")
+  check_account(first, cause)
+  others = mishearing.all_in(original).filter(one => one != cause)
+  expect (rest is none) == others.is_empty()
+  if rest is some(second) { check_account(second, others[0]) }
+}
+
+fn check_account(account: Str, one: Mishearing) {
+  expect account.contains("the order at {transcript.clock(one.order.start)},")
+  expect one.phrases.size == 1
+  words = one.phrases[0].words(none).trim_prefix("via ")
+  expect account.replace("“via ", "“").contains(match one.kind {
+    :fade => ", {one.crew}'s receiver faded, and its crew lost “{words}”."
+    :words_talked_over => "talked over the tower, and {one.crew} lost “{words}”."
+    :call_sign_talked_over => "talked over the call sign “{words}”, so {one.crew} missed"
+    :similar_call_sign => ", {one.crew} was waiting for a route, and took the one for “{words}”."
+  })
+}
+
 fn can_be_repeated(original: Morning, order: radio.Transmission) -> Bool {
   to = order.addressee() else panic("an order is for nobody")
   for start in 0..=original.last_second() {
@@ -104,16 +135,20 @@ data Summary {
   has_similar_call_signs: Bool,
   can_be_repeated: Bool,
   journeys: List<(Int, Int)>,
+  transcript: Text,
 }
 
 fn checked(number: Number) -> Summary {
-  found = numbered(number)
+  found = scenario(number)
   original = Morning.new(found.script)
   check_flights(number, original.script)
   check_manners(original)
   check_standoff(original)
   cause = check_mishearings(number, original)
   check_solution(original, cause, found.solution)
+  check_hints(found, cause)
+  check_findings(found.findings, original, cause)
+  expect found.title == "Morning {number}" and found.briefing == briefing
 
   flights = original.script.flights[..]
   Summary {
@@ -123,6 +158,9 @@ fn checked(number: Number) -> Summary {
     }),
     can_be_repeated: can_be_repeated(original, cause.order),
     journeys: flights.map(flight => (Int(flight.from), Int(flight.to))).sorted(),
+    transcript: transcript.lines(original.air)
+      .map(line => "{line.span.start} {line.text()}")
+      .join("\n"),
   }
 }
 
@@ -146,4 +184,9 @@ test "all 999 mornings keep the rules, each by itself and as a collection" {
 
     expect matches < (999 - period) / 2
   }
+
+  // Players pass numbers around. If this changes, theirs no longer give the mornings that they did.
+  var hash = sha256.Sha256.new()
+  for one in all { hash.add("{one.transcript}\n\n") }
+  expect codec.hex(hash.digest()[..8]) == "0d2c26dcddf2ee9c"
 }
