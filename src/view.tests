@@ -453,7 +453,105 @@ test "the whole game can be won from the keyboard" {
     _ = player.press(enter)
   }
 
-  expect player.press("").contains("Every morning is mended.")
+  menu = player.press("")
+  expect menu.contains("Every morning is mended.") and selected_row(menu).starts_with("Morning 1 ")
+}
+
+// The words of the menu's selected row, after its "►".
+fn selected_row(menu: Str) -> Text {
+  [row] = menu.lines().filter(line => line.trim().starts_with("►")) else {
+    panic("there isn't just one row selected in {menu}")
+  }
+
+  row.words().list()[1..].join(" ")
+}
+
+fn numbered_row_of(words: Str) -> Text { "{words} type a number, 1 to 999" }
+
+fn Player.in_morning(number: Int) -> Player {
+  var player = Player.new()
+  _ = player.press("{down.repeat(6)}{number}{enter}")
+  player
+}
+
+test "digits and Backspace change the numbered row, and only while it's selected" {
+  var player = Player.new()
+  expect selected_row(player.press("")) == "First Light 2 aircraft"
+  for (keys, row) in [
+    (down.repeat(6), "Morning 1 3 aircraft"),
+    ("0", "Morning 1 3 aircraft"),
+    ("4175", "Morning 417 4 aircraft"),
+    (backspace, "Morning 41 3 aircraft"),
+    (backspace + backspace + enter, "Morning"),
+    (backspace + "0", "Morning"),
+    ("600", "Morning 600 5 aircraft"),
+    (up + down + "9", "Morning 9 3 aircraft"),
+    (down + "8", "Morning 98 3 aircraft"),
+    (up + "12" + backspace + down, "Morning 98 3 aircraft"),
+    (backspace + "7", "Morning 7 3 aircraft"),
+  ] {
+    expect selected_row(player.press(keys)) == numbered_row_of(row)
+  }
+
+  before = player.press(up)
+  expect player.press("45" + backspace) == before
+}
+
+test "a numbered morning opens at its standoff, with as many flights as the menu says" {
+  (number, count) = each((1, 3), (299, 3), (300, 4), (599, 4), (600, 5), (999, 5))
+  var player = Player.new()
+  menu = player.press("{down.repeat(6)}{number}")
+  expect selected_row(menu) == numbered_row_of("Morning {number} {count} aircraft")
+
+  screen = player.press(enter)
+  expect screen.starts_with(" Marrow Fen Airport: Morning {number} ")
+  expect screen.lines()[0].last_bytes(4) <= "3:00"
+  expect screen.lines()[1..11].count(row => row.contains(" for ") and not row.contains("waiting"))
+    == count
+  expect screen.count("facing") == 2
+  last = transcript_on(screen).last() else panic("there's no transcript")
+  expect last.starts_with("►") and last.contains("we're nose to nose with")
+}
+
+// Returns the screen once the replay is over.
+fn Player.win(edit self) -> Text {
+  scenario = @app.game?.scenario else panic("no morning is open")
+  words = transcript.text_of(transcript.recorded([scenario.solution.transmission()], 0))
+  flights = scenario.script.flights.map(flight => flight.call_sign)
+  keys = keys_for(words, :crew, flights) else panic("“{words}” can't be typed")
+  screen = @press(home + right.repeat(scenario.solution.start) + enter + keys + enter + end)
+  expect screen.contains("Everyone got there")
+  screen
+}
+
+test "a win moves the number on, and only that number has a check mark" {
+  var player = Player.in_morning(417)
+  _ = player.win()
+  menu = player.press(enter)
+  expect selected_row(menu) == numbered_row_of("Morning 418 4 aircraft") and not menu.contains("✓")
+  expect selected_row(player.press(enter + escape)) == numbered_row_of("Morning 418 4 aircraft")
+  expect selected_row(player.press("417")) == numbered_row_of("✓ Morning 417 4 aircraft")
+  expect selected_row(player.press(enter + escape)) == numbered_row_of("✓ Morning 417 4 aircraft")
+
+  _ = player.press("999" + enter)
+  _ = player.win()
+  expect selected_row(player.press(escape)) == numbered_row_of("✓ Morning 999 5 aircraft")
+}
+
+test "numbered mornings don't count toward the closing line" {
+  var player = Player.new()
+  _ = player.press(down)
+  for _ in 0..6 {
+    _ = player.press(enter)
+    _ = player.win()
+    _ = player.press(enter)
+  }
+
+  menu = player.press("1")
+  expect menu.count("✓") == 6 and not menu.contains("Every morning is mended")
+  _ = player.press(up.repeat(6) + enter)
+  _ = player.win()
+  expect player.press(enter).contains("Every morning is mended")
 }
 
 test "a screen of any size can be drawn, and a small one says so" (columns: u8, rows: u8) {
