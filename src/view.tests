@@ -379,19 +379,27 @@ fn keys_for(words: Str, so_far: Draft, flights: [CallSign]) -> Text? {
   none
 }
 
-test "in every morning, a player who does just what the third hint says wins" {
-  index = each(0..scenarios.all.size)
-  var player = Player.new()
-  _ = player.press(down.repeat(index) + enter + "h" + enter + "h" + enter)
-  screen = player.press("h")
+// The time and the words of the third hint's call.
+fn answer_on(screen: Str) -> (Text, Text) {
   (before, some(after)) = screen.cut_text(", say “") else panic("there's no answer in {screen}")
-  (words, _) = after.cut_text("”")
-  time = before.last_bytes(4)
+  (words, some(_)) = after.cut_text("”.") else panic("the answer is cut off in {screen}")
+  (before.last_bytes(4), words)
+}
+
+fn second_of(time: Str) -> Int {
   [some(minutes), some(seconds)] = time.split(':').map(part => part.to_int()) else {
     panic("{time} isn't a time")
   }
 
-  second = 60 * minutes + seconds
+  60 * minutes + seconds
+}
+
+test "in every morning, a player who does just what the third hint says wins" {
+  index = each(0..scenarios.all.size)
+  var player = Player.new()
+  _ = player.press(down.repeat(index) + enter + "h" + enter + "h" + enter)
+  (time, words) = answer_on(player.press("h"))
+  second = second_of(time)
   flights = scenarios.all[index].script.flights.map(flight => flight.call_sign)
   keys = keys_for(words, :crew, flights) else panic("“{words}” can't be typed")
 
@@ -522,6 +530,59 @@ fn Player.win(edit self) -> Text {
   screen = @press(home + right.repeat(scenario.solution.start) + enter + keys + enter + end)
   expect screen.contains("Everyone got there")
   screen
+}
+
+// Reads the hints, and makes the third one's call `delay` seconds late. Returns the last screen.
+fn Player.follow_hints(edit self, delay: Int) -> Text {
+  scenario = @app.game?.scenario else panic("no morning is open")
+  hints = @press("h" + enter + "h" + enter + "h")
+  expect scenario.hints.all(hint => hints.contains(hint))
+  (time, words) = answer_on(hints)
+  expect hints.contains("The crew to call is {words.cut(',').0}.")
+
+  flights = scenario.script.flights.map(flight => flight.call_sign)
+  keys = keys_for(words, :crew, flights) else panic("“{words}” can't be typed")
+  if edit @app.game is some(game) { game.go_to(second_of(time) + delay) }
+  expect @press(enter + enter + keys).contains("It fits")
+  @press(enter + end)
+}
+
+fn findings_on(screen: Str) -> Text {
+  desk_between(screen, "Everyone got there ", "Radio").replace("─", "").trim()
+}
+
+test "in all 999 mornings, typing the third hint wins, and the hints and findings are shown whole" {
+  set_time_limit(5m)
+  first = 1 + 37 * each(0..27)
+  for number in first..first + 37 {
+    var player = Player.in_morning(number)
+    scenario = player.app.game?.scenario else panic("no morning is open")
+    expect findings_on(player.follow_hints(0)) == scenario.findings
+  }
+}
+
+test "Morning 417's hints point to a spoiled order, and its call wins up to 2 s late" {
+  var player = Player.in_morning(417)
+  expect player.press("h").contains("The order that went wrong is at 1:47.")
+  lines = transcript_on(player.press(enter + home + right.repeat(107)))
+  expect lines.last_items(3) == [
+    "► 1:47 TOWER  Petrel 6, taxi to Gate 1 via Bravo, [Charlie], Alpha",
+    "  1:52 truck  ▒▒▒▒",
+    "  1:54 pilot  taxi to Gate 1 via Bravo, Alpha, Petrel 6",
+  ]
+
+  expect findings_on(player.follow_hints(each(0..3)))
+    == "In the order at 1:47, a truck talked over the tower, and Petrel 6 lost “Charlie”."
+}
+
+test "Morning 600's findings name the cause and the harmless mix-up" {
+  var player = Player.in_morning(600)
+  expect findings_on(player.follow_hints(0))
+    == [
+      "In the order at 0:21, Puffin 7 was waiting for a route, and took the one for “Heron 7”.",
+      "That was the cause. The other mix-up was harmless.",
+      "In the order at 1:40, Petrel 10's receiver faded, and its crew lost “via Bravo”.",
+    ].join(" ")
 }
 
 test "a win moves the number on, and only that number has a check mark" {
