@@ -27,6 +27,12 @@ pub type App {
 
 pub fn App.new() -> App { App {} }
 
+pub fn App.in_morning(number: Number) -> App {
+  var app = App { selected: numbered_row, number }
+  app.open_selected()
+  app
+}
+
 pub fn App.select(edit self, row: Size) {
   if row != @selected { @is_typing = false }
   @selected = row

@@ -1,4 +1,4 @@
-// tower
+// tower [NUMBER]
 //
 // Runs the game on the terminal until the player quits.
 import cli
@@ -7,11 +7,16 @@ import screen_io { ScreenIo }
 import terminal
 import extra/term_ui as ui
 import ./app { App }
+import ./traffic { Number, last_number }
 import ./view
 
 // Say Again, Tower: find the misunderstanding that left two aircraft nose to nose, and fix it with
 // one call.
-data Options is cli.Cli {}
+data Options {
+  morning: Number?,  // open the morning with this number, from 1 to 999, and not the menu
+}
+
+Options is cli.Cli { morning as "NUMBER" }
 
 // How long the program has to finish after a signal such as SIGTERM.
 const time_to_stop = 5s
@@ -31,8 +36,12 @@ fn run_on_screen(edit app: App) -> ui.Ending {
 }
 
 fn main() -> u8 {
-  _ = cli.read<Options>("tower") catch e { return cli.report(e) }
-  var app = App.new()
+  options = cli.read<Options>("tower", prints_help: false) catch e {
+    if e.reason is :help { return cli.report(e) }
+    return io.report(2, "tower: a morning is one number, from 1 to {last_number}")
+  }
+
+  var app = if options.morning is some(number) { App.in_morning(number) } else { App.new() }
   ending = run_on_screen(edit app) catch e {
     return io.report(1, "tower: can't use the terminal: {e}")
   }

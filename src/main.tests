@@ -36,3 +36,26 @@ test "it says so if there's no terminal" {
   Terminal.attached = false
   expect main() == 1 and Log.lines.any(line => line.contains("can't use the terminal"))
 }
+
+test "started with a number, it opens that morning, and with none, the menu" {
+  run_as_written()
+  has_number = each(false, true)
+  if has_number { Env.arguments = ["417"] }
+  Stdin.after(1s, "q")
+  expect main() == 0
+  expect Stdout.out.contains("Marrow Fen Airport: Morning 417") == has_number
+  expect Stdout.out.contains("First Light") == not has_number
+}
+
+test "any other number or word gets the range, and nothing is drawn" {
+  words = each("0", "1000", "fog", "-3", "1.5", "", "--fog", "1 2", "99999999999999999999")
+  Env.arguments = words.split(' ').map(word => "{word}")
+  expect main() == 2 and Log.lines.any(line => line.contains("1 to 999"))
+  expect Stdout.out.is_empty()
+}
+
+test "--help tells of the number" {
+  Env.arguments = ["--help"]
+  expect main() == 0
+  expect Stdout.out.contains("tower [NUMBER]") and Stdout.out.contains("from 1 to 999")
+}

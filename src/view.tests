@@ -585,6 +585,21 @@ test "Morning 600's findings name the cause and the harmless mix-up" {
     ].join(" ")
 }
 
+test "a morning is the same whether I start in it, or come to it after others" {
+  var started = Player { app: App.in_morning(417), session: ui.Session.new((80, 24)) }
+  var came = Player.in_first_scenario()
+  _ = came.win()
+  _ = came.press(enter + down.repeat(5) + "5" + enter + escape + "417" + enter)
+
+  expect started.press("").contains("Marrow Fen Airport: Morning 417")
+  for keys in ["", "h" + enter + "h" + enter + "h", enter + home] {
+    expect started.press(keys) == came.press(keys)
+  }
+
+  for _ in 0..25 { expect started.press(down) == came.press(down) }
+  expect selected_row(started.press(escape)) == numbered_row_of("Morning 417 4 aircraft")
+}
+
 test "a win moves the number on, and only that number has a check mark" {
   var player = Player.in_morning(417)
   _ = player.win()
@@ -629,7 +644,7 @@ test "no keys break the game, or get two calls into a replay" (
   keys: [u8; 40],
 ) {
   var player = Player.new()
-  _ = player.press(down.repeat(scenario % scenarios.all.size) + enter)
+  _ = player.press(down.repeat(scenario % (scenarios.all.size + 1)) + enter)
   if edit player.app.game is some(game) { game.go_to(second / 2) }
   _ = player.press(enter)
   for key in keys {

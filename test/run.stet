@@ -1,5 +1,5 @@
 // Types into the built program, PROGRAM, on a terminal of its own, and checks what it draws.
-// It types a very long draft, wins the first scenario, and quits.
+// It types a very long draft, wins the first scenario, opens a numbered one, and quits.
 import exec
 import net
 import settings
@@ -47,6 +47,13 @@ fn main() {
   wait_for(terminal, edit screen, "via Charlie, Otter 8")
   terminal.add("\x1b[F".bytes)
   wait_for(terminal, edit screen, "Everyone got there")
+
+  // Of the 999, this one takes longest to find. slow/opening.stet times them, since this is a
+  // development build, which is five times as slow.
+  terminal.add("\r\x1b[F960".bytes)
+  wait_for(terminal, edit screen, "Morning 960")
+  terminal.add("\r".bytes)
+  wait_for(terminal, edit screen, "Marrow Fen Airport: Morning 960")
   terminal.add("q".bytes)
 
   // Read to the end, since it can't end while the terminal's buffer is full.
