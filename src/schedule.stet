@@ -1,5 +1,5 @@
-// Makes up a morning that goes well on a clear radio. The tower hands out routes by lot, and then
-// changes its orders until nobody meets head on. So some of its words matter, and can be lost.
+// Makes up a morning that goes well on a clear radio. The tower hands out routes by lot, and if two
+// aircraft would meet head on, changes an order. So some of its words matter, and can be lost.
 import random { Rng }
 import ./airport { Place, Taxiway }
 import ./morning { Flight, Morning, Script }

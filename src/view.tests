@@ -643,6 +643,7 @@ test "no keys break the game, or get two calls into a replay" (
   second: u8,
   keys: [u8; 40],
 ) {
+  set_time_limit(120s)  // The keys may open numbered mornings, which take a while to find.
   var player = Player.new()
   _ = player.press(down.repeat(scenario % (scenarios.all.size + 1)) + enter)
   if edit player.app.game is some(game) { game.go_to(second / 2) }
