@@ -3,6 +3,9 @@
 ## Open questions
 - On coming to "Morning 418", should Backspace and then `7` give 417? It gives 7, since the first
   digit since I came to the row replaces the old number, and a Backspace isn't a digit.
+- Should a crew that my call has sent to the runway early still ask to taxi once it has gone? It
+  does, since a replay keeps the crews' requests. So "speaks only while on the frequency" is taken to
+  be about a numbered morning's recording, and holds in its third hint's replay too.
 
 ## Rules that must always hold
 1. A crew acts only on what it heard.
@@ -64,6 +67,7 @@
 - Leaving a numbered morning that you've won since you opened it moves the row on to the next number,
   though 999 stays. Winning Rush Hour moves on to this row.
 - The row has a check mark if its number was won in this run. The closing line counts only the six.
+- With no digit left, the row shows no count of aircraft, and stays empty until you type one.
 - Started with anything but a number from 1 to 999, the game gives that range, and exits with 2.
 
 ### A numbered morning
@@ -83,7 +87,8 @@
 - Some call that you can type, begun after the order that went wrong, wins at each of three seconds
   running. In at least half of the mornings, saying that order again word for word wins at no second,
   even one before the order.
-- No two mornings differ only in call signs, chatter and timing.
+- No two mornings differ only in call signs, chatter and timing. No two even have the same set of
+  starts and destinations.
 - The first hint gives the time of the order that went wrong, the second the crew to call, and the
   third that call, at the first of its three seconds. The findings give the order's time, the crew
   that was misled, and the words that it lost or the call sign that it mistook. From 600, they name

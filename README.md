@@ -2,7 +2,7 @@
 
 Two aircraft are nose to nose in the fog at Marrow Fen Airport. Step back through the radio
 transcript and the ground map, find out who misheard what, and slip one call into a quiet moment.
-Then watch the rest of the morning replay. There are six mornings to mend.
+Then watch the rest of the morning replay. There are six mornings to mend, and 999 more by number.
 
 ```text
        □ Gate 1    □ Gate 2  □ Gate 3    □ Cargo    1 Heron 421  for Gate 2
@@ -25,7 +25,8 @@ Then watch the rest of the morning replay. There are six mornings to mend.
 It needs a UTF-8 terminal of at least 80 by 24.
 
     stet build
-    tmp/main
+    tmp/main        # the menu
+    tmp/main 417    # Morning 417
 
 | Key | What it does |
 |-|-|
@@ -40,6 +41,10 @@ It needs a UTF-8 terminal of at least 80 by 24.
 
 To win the first morning, press Enter to open it, ↑ for the quiet gap, Enter to call, `2trc` for
 "Otter 8, taxi to Runway 9 via Charlie", and Enter.
+
+On the menu's last row, type a number from 1 to 999, and press Enter. A number always gives the same
+morning, so you can pass it to a friend. Numbers from 300 have four aircraft. From 600 they have
+five, and a second mix-up that does no harm.
 
 ## What's proved
 Each of these ends with where its proof stops.
@@ -71,8 +76,9 @@ Each of these ends with where its proof stops.
   that Enter sends the one you typed, and that it leaves the past alone are only tested.
 - **Winning.** A try wins just when every aircraft ends up at its destination. A later try never
   undoes a win. Going back to the menu gives a check mark to that morning if it was won, gives none
-  to another, and takes none away. The keys that lead there, and showing the verdict and the marks,
-  are only tested.
+  to another, and takes none away. It moves the number on by one just when a numbered morning below
+  999 was won. The keys that lead there, that the morning which opens is the one that the row names,
+  and showing the verdict and the marks, are only tested.
 
 The proofs take the airport's layout as it's written. They're about code that finishes: it isn't
 proved that a morning ends, or that the game never panics. Indexes, arithmetic and a few `require`s
@@ -81,6 +87,12 @@ are checked at run time, unless the compiler can see that they hold.
 ## What's only tested
 - Each of the six mornings ends nose to nose if left alone, and would have gone well on a clear
   radio. In each, typing just what the third hint says, at the time that it says, wins.
+- Every rule that NOTES.md gives for a numbered morning is tried on all 999, by tests that work out
+  what was misheard from the recording alone. Each is also won from the keyboard by its third hint,
+  with its hints and findings shown whole at 80 by 24.
+- A number's morning is found by a search that's seeded with just that number, and can read no clock
+  or file. A digest of all 999 transcripts fails the tests if any changes. slow/opening.stet checks
+  that each opens within two seconds, and the slowest takes about half a second.
 - On generated mornings, every misunderstanding leaves a clue in the transcript. Each such morning
   is also played again from its recording with a slower model of the radio, which must give the same
   plans, moves and answers.
@@ -98,4 +110,5 @@ are checked at run time, unless the compiler can see that they hold.
 - The rest of the screens, keys and help. One test wins the whole game from the keyboard, and
   another presses keys at random.
 
-`stet prove --thorough` checks the proofs, and `stet test --thorough --scripts` runs the tests.
+`stet prove --thorough` checks the proofs, and `stet test --thorough --scripts` runs the tests,
+which takes some minutes. slow/opening.stet is run by hand, as its first lines say.
