@@ -1,11 +1,9 @@
 # Notes
 
 ## Open questions
-- On coming to "Morning 418", should Backspace and then `7` give 417? It gives 7, since the first
-  digit since I came to the row replaces the old number, and a Backspace isn't a digit.
-- Should a crew that my call has sent to the runway early still ask to taxi once it has gone? It
-  does, since a replay keeps the crews' requests. So "speaks only while on the frequency" is taken to
-  be about a numbered morning's recording, and holds in its third hint's replay too.
+- What should `[` or `]` do when my call wouldn't fit at its new second? The ticket has each press
+  move it, but rule 3 outranks that. So the press changes nothing, not even the clock, and doesn't
+  jump to another gap. The key bar says which way there's still room.
 
 ## Rules that must always hold
 1. A crew acts only on what it heard.
@@ -22,6 +20,8 @@
 10. Each of the 999 numbered mornings ends nose to nose if I do nothing, leaves a clue in the
     transcript, and is won by typing what its third hint says.
 11. What the hints and findings say is true of that morning.
+12. Moving my call never changes its crew or its words.
+13. A moved call gives the same replay and verdict as the same call typed at that second.
 
 ## Other rules
 - A phrase is heard whole or not at all. An overlap takes it from everyone. A fade takes it from one
@@ -49,7 +49,7 @@
 - Only the first standoff is reported, once the tower has finished. No call can come after that.
 - In a replay the tower says just what it said before, at the same times, and the crews make the
   same requests. Only their answers and their moves change. So a crew still asks to taxi after your
-  call has given it a route, even if it has left the gate that it names.
+  call has given it a route, even if it has left the gate that it names, or reached the runway.
 - A replay lists a quiet only once the call that ends it has begun, and ↑ and ↓ skip its quiets. Its
   radio strip scrolls as if it would never end. A transmission is listed whole as it begins, with
   the brackets or noise for any words that will be talked over.
@@ -61,9 +61,19 @@
   You can try as often as you like, and each try starts from the original morning.
 - Nothing is saved. The menu's check marks last until you quit.
 
+### Moving your call
+- Each press of `[` or `]` moves the call from where it now is, wherever the clock stands. The map
+  goes on following the same flight.
+- If the verdict was showing, the new one shows at once. Otherwise the replay plays from the call's
+  new second, even if it was paused.
+- A win found this way counts like any other, even if you move on before its verdict shows.
+- `r` goes back to the recording at the second to which you last moved the call.
+- The two keys do nothing in the menu, the recording or a draft, or while a dialog is open.
+
 ### The menu's numbered row
 - The first digit since you came to the row, from another row or from a morning, replaces the old
-  number. A leading 0 and a fourth digit are ignored. With no digit left, Enter does nothing.
+  number. Backspace counts as typing, so a digit after it is added to what's left. A leading 0 and a
+  fourth digit are ignored. With no digit left, Enter does nothing.
 - Leaving a numbered morning that you've won since you opened it moves the row on to the next number,
   though 999 stays. Winning Rush Hour moves on to this row.
 - The row has a check mark if its number was won in this run. The closing line counts only the six.
@@ -72,9 +82,9 @@
 
 ### A numbered morning
 - Numbers 1 to 299 have three aircraft, 300 to 599 four, and the rest five.
-- A crew asks to taxi before the tower gives it a route, and speaks only while on the frequency. No
-  two flights share a call sign, start at the same stand (a gate or Cargo), or are bound for the same
-  one.
+- A crew asks to taxi before the tower gives it a route, and on the recording it speaks only while
+  on the frequency. No two flights share a call sign, start at the same stand (a gate or Cargo), or
+  are bound for the same one.
 - Left alone, just two aircraft end nose to nose, and that's reported by 3:00. On a clear radio,
   everyone would have got there.
 - One misunderstanding is the cause: undo it alone, and everyone gets there. It's words lost in a
