@@ -15,7 +15,7 @@ pub type App {
   // The numbered row's number, or none if no digit is left.
   pub readonly number: Number? = 1,
   pub readonly solved_numbers: Set<Number> = Set(),
-  // Whether a digit has been typed since the player came to the numbered row.
+  // Whether a digit or Backspace has been typed since the player came to the numbered row.
   is_typing: Bool = false,
   // The selected scenario, or none while the menu is showing.
   pub game: Game? = none,
@@ -38,7 +38,7 @@ pub fn App.select(edit self, row: Size) {
   @selected = row
 }
 
-// The first digit replaces the old number. One that would make no morning's number is ignored.
+// A digit that's typed first replaces the old number. One that would make no morning's is ignored.
 pub fn App.type_digit(edit self, digit: Size) {
   require digit <= 9
 
@@ -50,6 +50,7 @@ pub fn App.type_digit(edit self, digit: Size) {
 
 pub fn App.remove_digit(edit self) {
   if @number is some(typed) { @number = Number.of(typed / 10) }
+  @is_typing = true
 }
 
 pub fn App.open_selected(edit self) {

@@ -496,7 +496,8 @@ test "digits and Backspace change the numbered row, and only while it's selected
     (up + down + "9", "Morning 9 3 aircraft"),
     (down + "8", "Morning 98 3 aircraft"),
     (up + "12" + backspace + down, "Morning 98 3 aircraft"),
-    (backspace + "7", "Morning 7 3 aircraft"),
+    (backspace + "7", "Morning 97 3 aircraft"),
+    (up + down + backspace + "0", "Morning 90 3 aircraft"),
   ] {
     expect selected_row(player.press(keys)) == numbered_row_of(row)
   }
