@@ -11,6 +11,11 @@ pub type Mode =
   | drafting(draft: Draft, earlier: List<Draft>)  // the clock stands still until it's sent
   | replaying(sent: Correction, morning: Frozen<Morning>)
 
+pub table Nudge | seconds: Int {
+  earlier       | -1
+  later         | 1
+}
+
 pub type Game {
   pub readonly scenario: Frozen<Scenario>,
   // Every correction is made to this, so a replay never has more than one.
@@ -142,10 +147,31 @@ pub fn Game.drafted(self) -> Correction? {
 // A call that's unfinished or doesn't fit stays a draft.
 pub fn Game.send_call(edit self) {
   call = @drafted() else return
-  replayed = correction.replay(@original, call) catch Refusal(_) { return }
+  @replay(call) catch Refusal(_) { return }
+}
+
+// Plays on from the start of this call. Fails with a Refusal if it doesn't fit.
+fn Game.replay(edit self, call: Correction) {
+  replayed = correction.replay(@original, call)
   if replayed.ends_well() { @was_ever_won = true }
   @mode = :replaying(call, Frozen.of(replayed))
+  @now = call.start
   @is_playing = true
+}
+
+// The replay's call, moved by a second, or none if it wouldn't fit there.
+pub fn Game.nudged_call(self, nudge: Nudge) -> Correction? {
+  :replaying(sent, _) = @mode else return none
+  moved = Correction { ..sent, start: try Size.of(sent.start + nudge.seconds) }
+  if moved.refusal_in(@original) is none { moved } else { none }
+}
+
+// A call that wouldn't fit stays where it is, and so does the clock.
+pub fn Game.nudge_call(edit self, nudge: Nudge) {
+  moved = @nudged_call(nudge) else return
+  had_verdict = @has_verdict()
+  @replay(moved) catch Refusal(_) { panic("a call that fits was refused") }
+  if had_verdict { @go_to(@morning().last_second()) }
 }
 
 // Goes back to the recording, at the second of the call, whether or not that was sent.

@@ -117,6 +117,8 @@ fn replaying_keys(edit game: Game) {
   key_bar.show(keys)
   stepping_keys(edit game)
   if ui.is_pressed(:char('r')) { game.take_back_call() }
+  if ui.is_pressed(:char('[')) { game.nudge_call(:earlier) }
+  if ui.is_pressed(:char(']')) { game.nudge_call(:later) }
 }
 
 fn stepping_keys(edit game: Game) {
