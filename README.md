@@ -35,6 +35,7 @@ It needs a UTF-8 terminal of at least 80 by 24.
 | Space | Plays or pauses |
 | 1 to 5 | Follows a flight: `•` is where it was sent, and `━` where it went |
 | Enter | Begins your call, which you spell with the keys on offer, and then transmits it |
+| `[` `]` | In a replay, moves your call a second earlier or later, if it still fits its gap |
 | r | Takes your call back, to try another |
 | h | Gives a hint. The third is an answer |
 | ?, Esc, q | Help, back, quit |

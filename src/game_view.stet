@@ -106,19 +106,31 @@ fn drafting_keys(edit game: Game) {
 
 fn replaying_keys(edit game: Game) {
   var keys: List<(Str, Str)> = [
-    ("r", "try again"),
+    ("r", "retry"),
+    (
+      "[ ]",
+      nudge_label(game.nudged_call(:earlier) is not none, game.nudged_call(:later) is not none),
+    ),
     ("Space", "play"),
     ("↑↓←→", "step"),
     ("Esc", "menu"),
     ("q", "quit"),
   ]
-  if game.is_won() { keys.insert(0, ("Enter", "next morning")) }
+  if game.is_won() { keys.insert(0, ("Enter", "next")) }
   if not game.has_verdict() { keys.insert(0, ("End", "skip")) }
   key_bar.show(keys)
   stepping_keys(edit game)
   if ui.is_pressed(:char('r')) { game.take_back_call() }
   if ui.is_pressed(:char('[')) { game.nudge_call(:earlier) }
   if ui.is_pressed(:char(']')) { game.nudge_call(:later) }
+}
+
+// A nudge that wouldn't fit does nothing, so the label says which way there's room.
+table nudge_label(fits_earlier: Bool, fits_later: Bool) -> Str {
+  true  | true  => "nudge"
+  true  | false => "nudge sooner"
+  false | true  => "nudge later"
+  false | false => "no room"
 }
 
 fn stepping_keys(edit game: Game) {

@@ -12,6 +12,7 @@ const help = """
   ↑ ↓ step a line, ← → a second, Home and End jump, and Space plays.
   1 to 5 follow a flight: • is where it was sent, and ━ where it went.
   Enter begins your one call. It and its readback must fit the gap.
+  In a replay, [ and ] move it a second earlier or later in that gap.
 
   The tower's words in [brackets], and ▒▒▒▒, were talked over, so no
   crew heard them. A readback is exactly what its crew will do. A crew

@@ -728,6 +728,30 @@ test "a nudge past either end of the gap changes nothing, and the other key stil
   expect my_calls_on(player.press(inward)) == ["{next} YOU Otter 8, taxi to Runway 9 via Charlie"]
 }
 
+fn key_bar_on(screen: Str) -> Text { screen.lines()[23].trim() }
+
+// The third is the widest that the bar gets, and the last call fills its gap.
+test "the replay's key bar is whole, and says which way there's room to nudge" {
+  (time, keys, then, start) = each(
+    ("0:58", "1g2d", end, "Enter next  r retry  [ ] nudge"),
+    ("0:59", "1g2d", end, "r retry  [ ] nudge"),
+    ("1:02", "2trc", end, "Enter next  r retry  [ ] nudge sooner"),
+    ("1:02", "2trc", "", "End skip  r retry  [ ] nudge sooner"),
+    ("0:36", "2trc", "", "End skip  r retry  [ ] nudge later"),
+    ("0:36", "1trcfcfcfcfcfcfcf", "", "End skip  r retry  [ ] no room"),
+  )
+
+  var player = Player.in_first_scenario()
+  _ = player.send(time, keys)
+  expect key_bar_on(player.press(then)) == "{start}  Space play  ↑↓←→ step  Esc menu  q quit"
+}
+
+test "the help tells of the nudge keys" {
+  var player = Player.in_first_scenario()
+  _ = player.send("0:45", "2trc")
+  expect player.press(end + "?").contains("[ and ] move it a second earlier or later")
+}
+
 test "a screen of any size can be drawn, and a small one says so" (columns: u8, rows: u8) {
   var player = Player.in_first_scenario()
   player.session.resize((Int(columns), Int(rows)))

@@ -1,5 +1,6 @@
 // Types into the built program, PROGRAM, on a terminal of its own, and checks what it draws.
-// It types a very long draft, wins the first scenario, opens a numbered one, and quits.
+// It types a very long draft, wins the first scenario, nudges that call to each end of its gap,
+// opens a numbered morning, and quits.
 import exec
 import net
 import settings
@@ -47,6 +48,10 @@ fn main() {
   wait_for(terminal, edit screen, "via Charlie, Otter 8")
   terminal.add("\x1b[F".bytes)
   wait_for(terminal, edit screen, "Everyone got there")
+  terminal.add("]".repeat(100).bytes)
+  wait_for(terminal, edit screen, "1:02 YOU")
+  terminal.add("[".repeat(100).bytes)
+  wait_for(terminal, edit screen, "0:36 YOU")
 
   // Of the 999, this one takes longest to find. slow/opening.stet times them, since this is a
   // development build, which is five times as slow.
