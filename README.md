@@ -75,6 +75,11 @@ Each of these ends with where its proof stops.
   the recording, and a later call is still to come. Any such call is accepted. A replay is the
   morning's script with that one call added, however many you tried before. How long a call takes,
   that Enter sends the one you typed, and that it leaves the past alone are only tested.
+- **Moving your call.** A nudge never changes its crew or its words. It moves the call by one second
+  just when it would be accepted there, and otherwise changes nothing. The clock goes to the new
+  verdict if it was at the old one, or else plays on from the call. A replay depends only on the
+  morning and the call, so it's the same whether you typed the call at that second or moved it there.
+  Which key does that and when, and what the key bar says, are only tested.
 - **Winning.** A try wins just when every aircraft ends up at its destination. A later try never
   undoes a win. Going back to the menu gives a check mark to that morning if it was won, gives none
   to another, and takes none away. It moves the number on by one just when a numbered morning below

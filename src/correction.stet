@@ -60,6 +60,12 @@ pub fn replay(original: Morning, correction: Correction) -> Morning {
 }
 
 pub fn Correction.refusal_in(self, original: Morning) -> Refusal? {
+  claim if @fits(original.air) and original.air.any(other => @start < other.start) {
+    result is none
+  }
+
+  prove every other in original.air { radio.is_on_air(other, other.start) }
+
   refusal(original.busy_spans(), @start, @seconds_needed())
 }
 

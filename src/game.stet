@@ -34,6 +34,8 @@ pub type Game {
   claim if @mode is :replaying(sent, replayed) {
     sent.is_only_change(@scenario.script, replayed.script) and sent.fits(@original.air)
   }
+  // It depends on nothing else, so it's the same whether the call was typed there or moved there.
+  claim if @mode is :replaying(_, replayed) { replayed == Frozen.of(Morning.new(replayed.script)) }
   // A win is never forgotten, and a replay that gets everyone there counts as one.
   claim every method {
     if old @was_ever_won { @was_ever_won }
@@ -168,6 +170,29 @@ pub fn Game.nudged_call(self, nudge: Nudge) -> Correction? {
 
 // A call that wouldn't fit stays where it is, and so does the clock.
 pub fn Game.nudge_call(edit self, nudge: Nudge) {
+  // The player never loses her call, or gets other words or another crew.
+  claim if old @mode is :replaying(before, _) {
+    @mode is :replaying(after, _)
+      and after.to == before.to
+      and after.instructions == before.instructions
+  }
+
+  // It moves just when it fits, and the recording's last call is still to come.
+  claim if old @mode is :replaying(before, _)
+      and Size.of(before.start + if nudge is :earlier { -1 } else { 1 }) is some(start)
+      and (Correction { ..before, start }).fits(@original.air)
+      and @original.air.any(other => start < other.start) {
+    @mode is :replaying(after, _)
+      and after.start == start
+      and if old @has_verdict() {
+        @has_verdict() and not @is_playing
+      } else {
+        @now == start and @is_playing
+      }
+  } else {
+    identical(self, old self)
+  }
+
   moved = @nudged_call(nudge) else return
   had_verdict = @has_verdict()
   @replay(moved) catch Refusal(_) { panic("a call that fits was refused") }
