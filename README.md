@@ -48,47 +48,47 @@ morning, so you can pass it to a friend. Numbers from 300 have four aircraft. Fr
 five, and a second mix-up that does no harm.
 
 ## What's proved
-Each of these ends with where its proof stops.
+These are the game's rules. Which key does what, what the screen shows, and how long a call takes
+are only tested. A rule that has a gap of its own ends with it.
 
-- **The radio.** A crew hears just those phrases of a call that nobody talked over and that didn't
-  fade for it, in order. It ignores a call that began before it landed, or that ends after it has
-  reached the runway. Every fade and scripted call is taken into account. That the readbacks so far
-  are too, that each call is delivered just once, and that the recording has every call, is only
-  tested.
+- **The radio.** A crew hears a call's phrases in order. It loses just those that were talked over,
+  or that came while its receiver had faded. It ignores a call that began before it landed, or that
+  ends after it has reached the runway. It's only tested that readbacks count as talking over, that
+  a crew hears each call just once, and that the recording has every call.
 - **A crew acts only on what it heard.** Its answer and its new plan are those that NOTES.md gives
   for the phrases that got through. It changes its plan for a call only if it reads back just the
-  instructions that it heard. A crew that reads its whole order back has the plan that a clear radio
-  would have given it. Which call signs sound alike, that a crew waits for a route only after it has
-  asked for one, and how the transcript shows a readback, are only tested.
-- **Routes.** A route that a crew takes is paved and unbroken, and goes to the place that it heard,
-  by the taxiways that it heard, in order. Which of those routes it picks, and that it says "unable"
-  only if there's none that doesn't cross itself, are only tested.
-- **Holds.** Between calls, an aircraft moves only along its route, and never past a hold. Only a
-  crew that's giving way ends a hold by itself, and it does so just when the very traffic that was
-  named is on the junction ahead. That aircraft do move, every 4 s, and go on once they're free to,
-  is only tested.
-- **The ground.** In every second of every morning, aircraft are on the pavement, and never reverse,
-  jump, pass through each other or share a place. Two that are nose to nose stay so. Noticing that
-  two have met head on, reporting the first such pair, and the landings and takeoffs that the map
-  draws, are only tested.
-- **Your call.** It's replayed only if it, and as long again for the readback, overlaps nothing on
-  the recording, and a later call is still to come. Any such call is accepted. A replay is the
-  morning's script with that one call added, however many you tried before. How long a call takes,
-  that Enter sends the one you typed, and that it leaves the past alone are only tested.
+  instructions that it heard. If it reads its whole order back, it has the plan that a clear radio
+  would have given it. Which call signs sound alike, and that a crew expects a route only after it
+  has asked for one, are only tested.
+- **Routes.** A crew's route is paved and unbroken, and goes to the place that it heard. It takes
+  the taxiways that it heard, in order, counting the one that it has just come along. Which such
+  route it picks, and when it says "unable", are only tested.
+- **Holds.** An aircraft moves only along its route. Told to hold position, it stays on its spot.
+  Told to hold short or give way, it doesn't enter that taxiway, but isn't stopped if it's already
+  on it. Only a crew that's giving way ends its hold without a call, and it does so just when the
+  traffic that was named is on the junction ahead. That aircraft do move, every 4 s, when they're
+  free to, is only tested. It isn't proved that one that's holding keeps facing the same way, and at
+  a junction it may not: see the bug in REVIEWS.md.
+- **The ground.** From the time that it has landed until it reaches the runway, an aircraft stays on
+  the pavement. It never reverses, jumps, passes through another or shares a spot with one. Two that
+  are nose to nose stay so. Which aircraft count as nose to nose, and which pair is reported, are
+  only tested.
+- **Your call.** It's accepted just when the recording is quiet for the call, and for as long again
+  for the readback, and has another call still to come. A replay is the original morning with that
+  one call added, however many you tried before. That it leaves the past alone is only tested.
 - **Moving your call.** A nudge never changes its crew or its words. It moves the call by one second
-  just when it would be accepted there, and otherwise changes nothing. The clock goes to the new
-  verdict if it was at the old one, or else plays on from the call. A replay depends only on the
-  morning and the call, so it's the same whether you typed the call at that second or moved it there.
-  Which key does that and when, and what the key bar says, are only tested.
-- **Winning.** A try wins just when every aircraft ends up at its destination. A later try never
-  undoes a win. Going back to the menu gives a check mark to that morning if it was won, gives none
-  to another, and takes none away. It moves the number on by one just when a numbered morning below
-  999 was won. The keys that lead there, that the morning which opens is the one that the row names,
-  and showing the verdict and the marks, are only tested.
+  if it would be accepted there, and otherwise changes nothing. The replay is the same as if you had
+  typed the call at that second. If the verdict was showing, the new one shows, and otherwise the
+  clock plays on from the call. Telling whether the verdict is showing is only tested.
+- **Winning.** A try wins just when every aircraft is at its destination as the replay ends, and a
+  later try never undoes a win. Going back to the menu gives that morning a check mark if it was
+  won, and changes no other mark. It moves the number on by one just when a numbered morning below
+  999 was won. It's only tested that a replay goes on until nothing more can move, and that the
+  morning which opens is the one that the menu names.
 
-The proofs take the airport's layout as it's written. They're about code that finishes: it isn't
-proved that a morning ends, or that the game never panics. Indexes, arithmetic and a few `require`s
-are checked at run time, unless the compiler can see that they hold.
+The proofs take the airport's layout as it's written. It isn't proved that a morning ends, or that
+the game never panics. Indexes, arithmetic and a few `require`s are checked at run time, unless the
+compiler can see that they hold.
 
 ## What's only tested
 - Each of the six mornings ends nose to nose if left alone, and would have gone well on a clear
