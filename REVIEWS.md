@@ -41,3 +41,46 @@ NOTES.md allows the first four.
   panicked, changed the past or ended with an aircraft still taxiing.
 - The six mornings' hints and findings, read against their transcripts and the aircraft's positions.
 - 300 runs of random keys, sent in bursts and one at a time. The screens were the same.
+
+## 2027-01-08, of 5d91226
+The code is the same as above, so this review looked elsewhere.
+
+### Bug: an aircraft that's taxiing at full speed is shown as "held up"
+- **Input.** Run `tmp/main 840`, and step from 0:48 to 2:23, watching Otter 932's status by the map.
+- **Right answer.** "taxiing". It moves a cell every 4 s from its gate to the runway, just as it
+  would alone, so nothing ever holds it up.
+- **What happened.** It's "held up by Petrel 4" for all 96 s, in which it moves 24 cells right behind
+  that aircraft. Those are the words for one that can't move, so a player who steps by lines is told
+  of a delay that never happened.
+- **How often.** In 126 of the 999 recordings, and none of the six. It changes no move or verdict.
+
+### For the owner to decide
+1. **A new hold silently ends the old one,** which neither the help nor NOTES.md says. In Morning 25
+   at 1:40, send `2sf`, "Otter 67, hold short of Foxtrot". It forgets to give way to Heron 4 at Bravo,
+   and turns onto Bravo in front of it. In Rush Hour at 1:17, `1sf` sets Petrel 60 moving, though it
+   was holding position. A "hold short" can end another hold in 31 mornings.
+2. **A crew reads back a hold that it won't keep.** In Rush Hour at 1:20, send `4sd`, "Otter 8, hold
+   short of Delta". The map has it short of Delta, and the draft says "It fits". It reaches the
+   junction as the call ends, reads the hold back, and then turns down Delta. README.md names this
+   gap, but the help says "A readback is exactly what its crew will do". Such a call fits in 876
+   mornings. Should the draft warn, as it does of a route that's too late?
+3. **"Waiting for a route" means two things.** The help says that such a crew takes a route that's
+   meant for a similar call sign. In Morning 23 at 0:04, Badger 9 is shown as "waiting for a route",
+   and ignores Otter 9's, since it hasn't asked to taxi. NOTES.md has that condition, and the game
+   never tells it. 131 recordings have such a moment.
+4. **A takeoff can hide an aircraft that's stuck on the runway.** In Morning 509 at 0:53, send `1p`
+   and press End. Heron 634's exit is blocked, so it stands on the runway, asks to taxi, and can't
+   hear the answer. Badger 8 then takes off toward it, and it's gone from the verdict's map. NOTES.md
+   allows each part. A "hold position" also blocks a landing in 882, 936 and 993.
+5. **A pasted number is ignored** on the menu's numbered row, though numbers are for passing around.
+
+### What I tried
+- The screen at every second of all 1,005 recordings, at 80 by 24. Each of the 172,733 had every
+  aircraft that was on the ground, both cursors, and no "…". No third aircraft ended at a wrong place.
+- 1.85 million replays, with every "hold short" and "give way" at every second that fits. No crew was
+  left waiting for traffic that had crossed its junction since the call.
+- 227,000 calls with two taxiways. The route worked out for the draft's dots and warning was always
+  the one that the crew took, and there was none just when it said "unable".
+- The ten recordings in which a crew is told to give way at a taxiway that it's on, read by hand.
+- The built program with Ctrl-Z and `fg`, Ctrl-C, a closed terminal, `TERM=dumb`, redirected input
+  and output, and piped into itself. It resumed, ran or ended cleanly each time.
