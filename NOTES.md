@@ -16,7 +16,8 @@
 7. A replay's transcript and radio strip show nothing that's still to come, beyond the rest of a
    transmission that has begun.
 8. A readback on the desk always shows how it ends, and my draft always shows what I last typed.
-9. A number always gives the same morning, on any machine, whatever I played before.
+9. A number always gives the same morning, with the same transcript, moves, hints and findings, on
+   any machine, whatever I played before.
 10. Each of the 999 numbered mornings ends nose to nose if I do nothing, leaves a clue in the
     transcript, and is won by typing what its third hint says.
 11. What the hints and findings say is true of that morning.

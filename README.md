@@ -97,8 +97,9 @@ compiler can see that they hold.
   what was misheard from the recording alone. Each is also won from the keyboard by its third hint,
   with its hints and findings shown whole at 80 by 24.
 - A number's morning is found by a search that's seeded with just that number, and can read no clock
-  or file. A digest of all 999 transcripts fails the tests if any changes. slow/opening.stet checks
-  that each opens within two seconds, and the slowest takes about half a second.
+  or file. Digests of all 999 mornings' transcripts, moves, hints and findings fail the tests if any
+  changes. slow/opening.stet checks that each opens within two seconds, and the slowest takes about
+  half a second.
 - On generated mornings, every misunderstanding leaves a clue in the transcript. Each such morning
   is also played again from its recording with a slower model of the radio, which must give the same
   plans, moves and answers.

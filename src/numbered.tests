@@ -3,6 +3,7 @@ import codec
 import sha256
 import ./airport { Place }
 import ./correction { Correction, Refusal }
+import ./game { Game }
 import ./mishearing { Mishearing }
 import ./mix_up { Kind }
 import ./morning { Morning, Script }
@@ -129,6 +130,25 @@ fn can_be_repeated(original: Morning, order: radio.Transmission) -> Bool {
   false
 }
 
+// Where each aircraft is at each second, which way it faces, and whether it's stuck or gone.
+fn moves_in(played: Morning) -> Text {
+  played.moments
+    .map(moment => "{moment.aircraft.map(aircraft => (aircraft.position, aircraft.phase))}")
+    .join("\n")
+}
+
+fn all_hints(found: Scenario) -> Text {
+  var game = Game.new(found)
+  for _ in 0..2 { _ = game.ask_for_hint() }
+  game.ask_for_hint()
+}
+
+fn digest_of(texts: [Text]) -> Text {
+  var hash = sha256.Sha256.new()
+  for text in texts { hash.add("{text}\n\n") }
+  codec.hex(hash.digest()[..8])
+}
+
 // What the rules about the whole collection need to know of one morning.
 data Summary {
   cause: Kind,
@@ -136,6 +156,9 @@ data Summary {
   can_be_repeated: Bool,
   journeys: List<(Int, Int)>,
   transcript: Text,
+  moves_digest: Text,
+  hints: Text,
+  findings: Text,
 }
 
 fn checked(number: Number) -> Summary {
@@ -161,6 +184,9 @@ fn checked(number: Number) -> Summary {
     transcript: transcript.lines(original.air)
       .map(line => "{line.span.start} {line.text()}")
       .join("\n"),
+    moves_digest: digest_of([moves_in(original)]),
+    hints: all_hints(found),
+    findings: found.findings,
   }
 }
 
@@ -186,7 +212,8 @@ test "all 999 mornings keep the rules, each by itself and as a collection" {
   }
 
   // Players pass numbers around. If this changes, theirs no longer give the mornings that they did.
-  var hash = sha256.Sha256.new()
-  for one in all { hash.add("{one.transcript}\n\n") }
-  expect codec.hex(hash.digest()[..8]) == "0d2c26dcddf2ee9c"
+  expect digest_of(all.map(one => one.transcript)) == "0d2c26dcddf2ee9c"
+  expect digest_of(all.map(one => one.moves_digest)) == "cd725814af320ddc"
+  expect digest_of(all.map(one => one.hints)) == "74f520bb42d9f4a4"
+  expect digest_of(all.map(one => one.findings)) == "4d1329756fd8e5a5"
 }

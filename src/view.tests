@@ -586,6 +586,17 @@ test "Morning 600's findings name the cause and the harmless mix-up" {
     ].join(" ")
 }
 
+test "Morning 449 keeps its flights, its standoff and its third hint" {
+  var player = Player.in_morning(449)
+  screen = player.press("")
+  expect ["Otter 3", "Badger 3", "Petrel 85", "Puffin 29"].all(name => screen.contains(name))
+  expect transcript_on(screen).last() == "► 1:56 pilot  Otter 3, we're nose to nose with Puffin 29!"
+  hints = player.press("h" + enter + "h" + enter + "h")
+  expect hints.contains("At 0:31, say “Otter 3, hold position”.")
+  _ = player.press(enter)
+  expect player.follow_hints(0).contains("Everyone got there")
+}
+
 test "a morning is the same whether I start in it, or come to it after others" {
   var started = Player { app: App.in_morning(417), session: ui.Session.new((80, 24)) }
   var came = Player.in_first_scenario()
