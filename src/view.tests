@@ -1,6 +1,7 @@
 // These tests play the game by its keys, with no terminal.
 import ./comparison
 import ./draft { Draft }
+import ./map_view
 import ./phrases { CallSign }
 import ./scenarios
 import ./transcript
@@ -761,6 +762,53 @@ test "the help tells of the nudge keys" {
   var player = Player.in_first_scenario()
   _ = player.send("0:45", "2trc")
   expect player.press(end + "?").contains("[ and ] move it a second earlier or later")
+}
+
+// What the strip by the map says that this flight is doing.
+fn status_on(screen: Str, call_sign: Str) -> Text {
+  rows = screen.lines()[..=map_view.rows]
+  at = rows.find_where(row => row.contains(" {call_sign.pad_end(10)} for "))
+    else panic("{call_sign} has no strip in {screen}")
+  rows[at + 1].char_list()[map_view.columns..].map(letter => "{letter}").join("").trim()
+}
+
+fn Player.step_to(edit self, time: Str) -> Text { @press(home + right.repeat(second_of(time))) }
+
+test "in Morning 801, a crew that's holding position keeps still with another at its side" {
+  var player = Player.in_morning(801)
+  _ = player.send("1:57", "3p")
+  _ = player.step_to("1:59")
+  for _ in second_of("2:00")..=second_of("2:15") {
+    screen = player.press(right)
+    expect screen.contains("5►▼3")
+    expect status_on(screen, "Otter 650") == "holding position"
+    expect status_on(screen, "Petrel 77") == "held up by Otter 650"
+  }
+
+  freed = player.press(right)
+  expect clock_on(freed) == "2:16"
+  expect status_on(freed, "Otter 650") == "taxiing" and status_on(freed, "Petrel 77") == "taxiing"
+  ending = player.press(end)
+  expect ending.contains("Everyone got there") and clock_on(ending) == "4:52"
+}
+
+test "an aircraft at the side of one that's holding position is held up, and reports nothing" {
+  var player = Player.in_first_scenario()
+  _ = player.send("1:01", "2p")
+  screen = player.press(end)
+  expect clock_on(screen) == "1:20" and not screen.contains("nose to nose")
+  expect screen.lines()[3..5].map(row => copy row.char_list()[15..17]) == [['◄', '2'], ['▲', '1']]
+  expect screen.contains("That didn't do it")
+  expect screen.contains("Heron 421 is held up by Otter 8. Otter 8 is holding position.")
+}
+
+test "an aircraft that comes up to the nose of one that's holding position is stuck" {
+  var player = Player.in_first_scenario()
+  _ = player.send("0:53", "2p")
+  expect not player.step_to("1:27").contains("facing")
+  screen = player.press(right)
+  expect status_on(screen, "Heron 421") == "! facing Otter 8"
+  expect status_on(screen, "Otter 8") == "! facing Heron 421"
 }
 
 test "a screen of any size can be drawn, and a small one says so" (columns: u8, rows: u8) {
