@@ -23,6 +23,7 @@
 11. What the hints and findings say is true of that morning.
 12. Moving my call never changes its crew or its words.
 13. A moved call gives the same replay and verdict as the same call typed at that second.
+14. A crew that's holding position neither moves nor turns.
 
 ## Other rules
 - A phrase is heard whole or not at all. An overlap takes it from everyone. A fade takes it from one

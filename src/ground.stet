@@ -37,7 +37,8 @@ pub type Ground { pub readonly aircraft: List<Aircraft> = [] }
       and (one.phase is :nose_to_nose(_, _) or one.position.can_follow(one.crew.plan.route))
   }
 
-// Whether no aircraft reverses, jumps or passes through another, from one second to the next.
+// Whether no aircraft reverses, jumps, passes through another or stirs while it's holding position,
+// from one second to the next.
 pub spec fn is_safe_step(before: [Aircraft], after: [Aircraft]) -> Bool {
   after.size == before.size
     and (every i in 0..before.size { stays_or_rolls_forward(before[i], after[i]) })
@@ -50,12 +51,15 @@ pub spec fn is_safe_step(before: [Aircraft], after: [Aircraft]) -> Bool {
     }
 }
 
-// An aircraft that's stuck or gone stays so. It turns on the spot only as it gets stuck.
+// An aircraft that's stuck or gone stays so, and one that's holding position neither moves nor
+// turns. Any other turns on the spot only as it gets stuck.
 spec fn stays_or_rolls_forward(before: Aircraft, after: Aircraft) -> Bool {
   (from, to) = (before.position, after.position)
   is_stuck = after.phase is :nose_to_nose(_, _)
   if before.phase is :nose_to_nose(_, _) | :departed(_) {
     to == from and after.phase == before.phase
+  } else if before.crew.plan.hold is some(:position) {
+    to == from
   } else if to.cell == from.cell {
     to == from or is_stuck
   } else {
