@@ -44,6 +44,9 @@
   already passed, or goes another way, it waits for good.
 - Aircraft move one cell every 4 s, and queue behind each other. Two that are nose to nose stay so,
   though their crews still read orders back.
+- An aircraft that comes up to the side of one that's holding position is held up there. The two
+  become nose to nose only if the hold ends with each still bound for the other's spot. One that
+  comes up to its nose doesn't wait for that: they're stuck if each is bound for the other's spot.
 - A crew isn't on the frequency before it has landed, or after it has reached the runway. It ignores
   a call unless it's on the frequency from the start of the call to its end.
 - A takeoff doesn't wait for a landing. The map shows a landing only while no other aircraft is on

@@ -23,6 +23,9 @@ pub fn Aircraft.is_at(self, spot: Cell) -> Bool {
   @is_present() and @position.cell == spot
 }
 
+// Whether that's the next cell of its route, even if a hold keeps it back for now.
+pub fn Aircraft.is_bound_for(self, spot: Cell) -> Bool { @crew.plan.route.first() == spot }
+
 pub type Ground { pub readonly aircraft: List<Aircraft> = [] }
   // No two aircraft are ever in the same place.
   claim every i in 0..@aircraft.size {
@@ -219,7 +222,7 @@ fn Ground.taxi(edit self, index: Size, now: Size) {
   next = @aircraft[index].crew.next_cell(here) else return
 
   if @occupant(next) is some(other) {
-    if @aircraft[other].phase is :on_ground and @aircraft[other].crew.plan.route.first() == here {
+    if @aircraft[other].meets_head_on(here) {
       @aircraft[index].stop_facing(@aircraft[other], now)
       @aircraft[other].stop_facing(@aircraft[index], now)
     }
@@ -230,6 +233,13 @@ fn Ground.taxi(edit self, index: Size, now: Size) {
   @aircraft[index].position = Position { cell: next, heading: here.heading_to(next) }
   @aircraft[index].crew.reach_next_cell()
   if next == Place.runway.cell { @aircraft[index].phase = :departed(now) }
+}
+
+// Whether it's bound for the spot from which another is coming, and faces that or can turn to.
+fn Aircraft.meets_head_on(self, from: Cell) -> Bool {
+  @phase is :on_ground
+    and @is_bound_for(from)
+    and (@crew.plan.hold is not some(:position) or @position.cell.toward(@position.heading) == from)
 }
 
 fn Aircraft.stop_facing(edit self, other: Aircraft, now: Size) {

@@ -44,6 +44,49 @@ test "aircraft that meet head on stop nose to nose, for good" {
   expect ground.cells() == [cell(11, 2), cell(12, 2)]
 }
 
+// One aircraft holds position on the junction below Gate 3, facing south and bound west. The other
+// comes up to its west side, bound east. Either may be the first to take its turn.
+fn held_at_junction(holding: Size) -> Ground {
+  var ground = if holding == 0 {
+    two_aircraft(:gate_3, :gate_1)
+  } else {
+    two_aircraft(:gate_1, :gate_3)
+  }
+
+  ground.tell(holding, taxi(:gate_2, []))
+  ground.tell(1 - holding, taxi(:cargo, []))
+  ground.run_for(8)
+  ground.tell(holding, [:hold(:position)])
+  ground.run_for(100)
+  ground
+}
+
+test "a crew that's holding position doesn't turn to an aircraft at its side" {
+  holding = each(0, 1)
+  ground = held_at_junction(holding)
+  expect ground.aircraft[holding].position == Position { cell: cell(14, 2), heading: :south }
+  expect ground.aircraft[1 - holding].position == Position { cell: cell(13, 2), heading: :east }
+  expect ground.aircraft.all(both => both.phase is :on_ground)
+}
+
+test "once it stops holding position, they're stuck only if each still wants the other's spot" {
+  holding = each(0, 1)
+  var ground = held_at_junction(holding)
+  if each(true, false) {
+    ground.tell(holding, [
+      each(Instruction.resume, Instruction.taxi_to(:gate_1), Instruction.hold(:short_of(:bravo))),
+    ])
+    ground.run_for(4)
+    expect ground.aircraft.all(both => both.phase is :nose_to_nose(_, 4))
+    expect ground.aircraft[holding].position == Position { cell: cell(14, 2), heading: :west }
+  } else {
+    ground.tell(holding, taxi(:runway, [:echo]))
+    ground.run_for(200)
+    expect ground.aircraft[holding].phase is :departed(_)
+    expect ground.aircraft[1 - holding].is_at(Place.cargo.cell)
+  }
+}
+
 test "an aircraft queues behind one that's holding short, and both then take off" {
   var ground = two_aircraft(:gate_1, :gate_2)
   ground.tell(0, taxi(:runway, [:charlie]) + [:hold(:short_of(:bravo))])

@@ -1,6 +1,7 @@
 // Looks for calls that mend a morning.
 import ./airport
 import ./correction { Correction, Refusal }
+import ./ground { Aircraft }
 import ./morning { Morning }
 import ./phrases { Instruction, taxi }
 import ./radio { Transmission }
@@ -50,10 +51,26 @@ fn worth_trying(
 // The last second is tried first, since a call that's too long or too late fails there.
 fn always_wins(original: Morning, call: Correction) -> Bool {
   for delay in reverse 0..leeway {
-    if not wins(original, Correction { ..copy call, start: call.start + delay }) { return false }
+    later = Correction { ..copy call, start: call.start + delay }
+    replayed = correction.replay(original, later) catch Refusal(_) { return false }
+    if not replayed.ends_well() { return false }
+    if replayed.moments.any(moment => has_close_shave(moment.aircraft)) { return false }
   }
 
   true
+}
+
+// Whether two aircraft are each bound for the other's spot, while one of them holds position. A
+// player can still win from there, but the search passes over such a call. Counting it would give
+// number 449 another morning.
+fn has_close_shave(all: [Aircraft]) -> Bool {
+  all.any(holding => {
+    holding.crew.plan.hold is some(:position)
+      and all.any(
+        other => holding.is_bound_for(other.position.cell)
+          and other.is_bound_for(holding.position.cell)
+      )
+  })
 }
 
 fn wins(original: Morning, call: Correction) -> Bool {
