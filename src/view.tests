@@ -811,6 +811,22 @@ test "an aircraft that comes up to the nose of one that's holding position is st
   expect status_on(screen, "Otter 8") == "! facing Heron 421"
 }
 
+test "an aircraft that follows another at full speed isn't held up" {
+  var player = Player.in_morning(840)
+  _ = player.step_to("0:47")
+  for _ in second_of("0:48")..=second_of("2:23") {
+    expect status_on(player.press(right), "Otter 932") == "taxiing"
+  }
+}
+
+test "two that face each other are only held up, if one is waiting to turn away" {
+  var player = Player.in_morning(631)
+  screen = player.press(end)
+  expect screen.contains("4►◄5")
+  expect status_on(screen, "Puffin 647") == "held up by Heron 694"
+  expect status_on(screen, "Heron 694") == "held up by Badger 3"
+}
+
 test "a screen of any size can be drawn, and a small one says so" (columns: u8, rows: u8) {
   var player = Player.in_first_scenario()
   player.session.resize((Int(columns), Int(rows)))
