@@ -24,6 +24,7 @@
 12. Moving my call never changes its crew or its words.
 13. A moved call gives the same replay and verdict as the same call typed at that second.
 14. A crew that's holding position neither moves nor turns.
+15. An aircraft that's shown as "held up" doesn't make its next move.
 
 ## Other rules
 - A phrase is heard whole or not at all. An overlap takes it from everyone. A fade takes it from one

@@ -69,6 +69,14 @@ pub fn route_given(morning: Morning, flight: Size, order: Transmission) -> List<
 
 // What the flight is doing, in a few words.
 pub fn status(morning: Morning, flight: Size, now: Size) -> Text {
+  // One that's said to be held up is still on its spot after its next turn to move.
+  claim every turn in now + 1..min(now + 5, morning.moments.size) {
+    if turn % 4 == 0 and result.starts_with("held up") {
+      morning.moments[turn].aircraft.get(flight) is some(later)
+        and later.position.cell == morning.moments[now].aircraft[flight].position.cell
+    }
+  }
+
   all = morning.moments[now].aircraft
   match all[flight].phase {
     :landing(_) => "landing"

@@ -2,6 +2,7 @@
 import codec
 import sha256
 import ./airport { Place }
+import ./comparison
 import ./correction { Correction, Refusal }
 import ./game { Game }
 import ./mishearing { Mishearing }
@@ -37,6 +38,27 @@ fn check_manners(played: Morning) {
         and call.phrases.has(:request_taxi)
         and call.end() <= order.start
     })
+  }
+}
+
+// An aircraft whose crew wants to go on is held up just when another is in its way, and it's on the
+// same spot 4 s later. Otherwise it's taxiing.
+fn check_delays(played: Morning) {
+  for now, moment in played.moments {
+    later = played.moments[min(now + 4, played.last_second())]
+    for flight, aircraft in moment.aircraft {
+      (here, status) = (aircraft.position.cell, comparison.status(played, flight, now))
+      if aircraft.phase is :on_ground and aircraft.crew.next_cell(here) is some(next) {
+        if moment.aircraft.first_where(other => other.is_at(next)) is some(ahead)
+            and later.aircraft[flight].is_at(here) {
+          expect status == "held up by {ahead.crew.call_sign}"
+        } else {
+          expect status == "taxiing"
+        }
+      } else {
+        expect not status.starts_with("held up") and status != "taxiing"
+      }
+    }
   }
 }
 
@@ -87,6 +109,7 @@ fn check_solution(original: Morning, cause: Mishearing, solution: Correction) {
     mended = correction.replay(original, Correction { ..copy solution, start })
     expect mended.ends_well()
     check_manners(mended)
+    check_delays(mended)
   }
 }
 
@@ -166,6 +189,7 @@ fn checked(number: Number) -> Summary {
   original = Morning.new(found.script)
   check_flights(number, original.script)
   check_manners(original)
+  check_delays(original)
   check_standoff(original)
   cause = check_mishearings(number, original)
   check_solution(original, cause, found.solution)
