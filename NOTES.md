@@ -48,6 +48,8 @@
 - An aircraft that comes up to the side of one that's holding position is held up there. The two
   become nose to nose only if the hold ends with each still bound for the other's spot. One that
   comes up to its nose doesn't wait for that: they're stuck if each is bound for the other's spot.
+- An aircraft whose next spot is taken is "held up", unless it does move at the clock's next
+  multiple of 4 s. Then it's "taxiing".
 - A crew isn't on the frequency before it has landed, or after it has reached the runway. It ignores
   a call unless it's on the frequency from the start of the call to its end.
 - A takeoff doesn't wait for a landing. The map shows a landing only while no other aircraft is on

@@ -1,6 +1,6 @@
 // What one flight was ordered to do, what its crew read back, and where it went.
 import ./airport { Cell, Place }
-import ./ground { Aircraft }
+import ./ground { Aircraft, seconds_per_cell }
 import ./morning { Morning }
 import ./phrases { CallSign }
 import ./radio { Transmission }
@@ -82,15 +82,22 @@ pub fn status(morning: Morning, flight: Size, now: Size) -> Text {
     :landing(_) => "landing"
     :departed(_) => "departed"
     :nose_to_nose(other, _) => "facing {other}"
-    :on_ground => taxiing_status(all[flight], all)
+    :on_ground => taxiing_status(all[flight], all, makes_next_move(morning, flight, now))
   }
 }
 
-fn taxiing_status(aircraft: Aircraft, all: [Aircraft]) -> Text {
+// Whether the flight moves on at the next second at which aircraft do. None does after the end.
+fn makes_next_move(morning: Morning, flight: Size, now: Size) -> Bool {
+  later = morning.moments.get((now + 1).round_up(seconds_per_cell)) else return false
+  later.aircraft[flight].position.cell != morning.moments[now].aircraft[flight].position.cell
+}
+
+fn taxiing_status(aircraft: Aircraft, all: [Aircraft], will_move: Bool) -> Text {
   plan = aircraft.crew.plan
   destination = plan.destination else return "waiting for a route"
   if plan.route.is_empty() { return "parked at {destination.title}" }
   if aircraft.crew.next_cell(aircraft.position.cell) is some(next) {
+    if will_move { return "taxiing" }
     ahead = all.first_where(other => other.is_at(next)) else return "taxiing"
     return "held up by {ahead.crew.call_sign}"
   }

@@ -1,5 +1,6 @@
 // The rules in NOTES.md, tried on generated mornings that are far messier than the scenarios.
 import ./airport { Place, Taxiway }
+import ./comparison
 import ./correction { Correction, Refusal }
 import ./ground { Ground }
 import ./morning { Flight, Morning, Script }
@@ -248,6 +249,14 @@ fn check_correction(original: Morning, fix: Correction) -> Bool {
   expect replayed.air.filter(other => other.speaker is :tower and other != call)
     == original.air.filter(other => other.speaker is :tower)
   expect not radio.is_stepped_on(replayed.air, earlier.size, call.span())
+
+  // A status looks up to 4 s ahead, but none from before the call can see what the call does.
+  for second in max(fix.start - 4, 0)..fix.start {
+    for flight in 0..original.script.flights.size {
+      expect comparison.status(replayed, flight, second)
+        == comparison.status(original, flight, second)
+    }
+  }
 
   // Nobody else talks in the time that's kept for the readback, unless they mistook the call.
   answers = replayed.air.filter(other => other != call and other.span().overlaps(fix.span()))
