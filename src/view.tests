@@ -827,6 +827,49 @@ test "two that face each other are only held up, if one is waiting to turn away"
   expect status_on(screen, "Heron 694") == "held up by Badger 3"
 }
 
+fn Player.in_rush_hour() -> Player {
+  var player = Player.new()
+  _ = player.press(down.repeat(5) + enter)
+  player
+}
+
+fn Player.draft_at(edit self, time: Str, keys: Str) -> Text {
+  _ = @step_to(time)
+  @press(enter + keys)
+}
+
+test "a draft of hold short warns if the route won't join that taxiway, after other warnings" {
+  (time, keys, said) = each(
+    ("1:19", "4sd", "It fits"),
+    ("1:20", "4sd", "Their route won't join Delta, from where they'll be."),
+    ("1:20", "4sa", "It fits"),
+    ("1:17", "1sf", "Their route won't join Foxtrot, from where they'll be."),
+    ("1:17", "5sa", "Their route won't join Alpha, from where they'll be."),
+    ("1:17", "2sd", "Puffin 60 won't be on this frequency."),
+    ("1:21", "4sd", "Too long"),
+  )
+
+  var player = Player.in_rush_hour()
+  expect player.draft_at(time, keys).contains(said)
+}
+
+test "a draft of give way warns once the route won't join that taxiway" {
+  (time, said) =
+    each(("0:58", "It fits"), ("0:59", "Their route won't join Delta, from where they'll be."))
+  var player = Player.in_first_scenario()
+  expect player.draft_at(time, "1g2d").contains(said)
+}
+
+test "a hold is sent and read back even if the route won't join its taxiway" {
+  (time, ends, status) =
+    each(("1:19", "1:23", "holding short of Delta"), ("1:20", "1:24", "taxiing"))
+  var player = Player.in_rush_hour()
+  expect my_calls_on(player.send(time, "4sd")) == ["{time} YOU Otter 8, hold short of Delta"]
+  screen = player.step_to(ends)
+  expect read_back_on(screen) == "hold short of Delta, Otter 8"
+  expect status_on(screen, "Otter 8") == status
+}
+
 test "a screen of any size can be drawn, and a small one says so" (columns: u8, rows: u8) {
   var player = Player.in_first_scenario()
   player.session.resize((Int(columns), Int(rows)))
