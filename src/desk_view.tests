@@ -1,4 +1,7 @@
+import ./airport { Taxiway }
+import ./ground { Aircraft }
 import ./morning
+import ./numbered
 import ./radio
 import ./scenarios
 
@@ -43,4 +46,57 @@ test "the warning goes by both the first and the last second of the call" {
   call = Correction { start, to, instructions: [:hold(:position)] }
   expect call.transmission().seconds() == 3
   expect warning(game, call) == if is_off { "{to} won't be on this frequency." } else { none }
+}
+
+// Whether its hold would stop it short of its destination, if it had the field to itself.
+fn would_stop(aircraft: Aircraft) -> Bool {
+  var crew = copy aircraft.crew, here = aircraft.position.cell
+  while crew.next_cell(here) is some(next) {
+    crew.reach_next_cell()
+    here = next
+  }
+
+  not crew.plan.route.is_empty()
+}
+
+test "a draft warns of a hold just when it would never stop the crew" {
+  game = Game.new(
+    if each(false, true) {
+      numbered.scenario(each(1, 417, 600))
+    } else {
+      scenarios.all[each(0..scenarios.all.size)]
+    }
+  )
+
+  flights = game.scenario.script.flights[..]
+  for flight, called in flights {
+    traffic = flights[(flight + 1) % flights.size].call_sign
+    for taxiway in Taxiway.all {
+      for hold in [phrases.Hold.short_of(taxiway), :give_way(traffic, taxiway)] {
+        for start in 0..=game.morning().last_second() {
+          check_hold_warning(
+            game,
+            Correction { start, to: called.call_sign, instructions: [:hold(hold)] },
+            taxiway,
+          )
+        }
+      }
+    }
+  }
+}
+
+fn check_hold_warning(game: Game, call: Correction, taxiway: Taxiway) {
+  replayed = correction.replay(game.morning(), call) catch Refusal(refusal) {
+    expect warning(game, call) == explanation(refusal)
+    return
+  }
+
+  ends = call.transmission().end()
+  if not replayed.air.any(answer => answer.speaker == :crew(call.to) and answer.start == ends) {
+    expect warning(game, call) == "{call.to} won't be on this frequency."
+  } else if would_stop(replayed.moments[ends].aircraft[game.flight_called(call.to)]) {
+    expect warning(game, call) is none
+  } else {
+    expect warning(game, call) == "Their route won't join {taxiway.title}, from where they'll be."
+  }
 }
