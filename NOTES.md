@@ -43,6 +43,9 @@
 - A route may not cross itself, so a crew says "unable" to a full lap of the field.
 - A crew that's giving way goes on once that traffic is on the junction ahead. If the traffic has
   already passed, or goes another way, it waits for good.
+- A draft of "hold short" or "give way" warns if the crew has no route, or if its route, from where
+  it is as the call ends, doesn't come onto that taxiway from off it. Any other warning comes first.
+  You can still send the call, and the crew reads it back.
 - Aircraft move one cell every 4 s, and queue behind each other. Two that are nose to nose stay so,
   though their crews still read orders back.
 - An aircraft that comes up to the side of one that's holding position is held up there. The two

@@ -193,6 +193,11 @@ pub fn Crew.watch(edit self, here: Cell, traffic: CallSign, traffic_at: Cell) {
   }
 }
 
+// Whether the rest of its route comes onto the taxiway from off it.
+pub fn Crew.will_join(self, taxiway: Taxiway, here: Cell) -> Bool {
+  first_entry(taxiway, here, @plan.route) is not none
+}
+
 // Whether `spot` is where the path first joins the taxiway.
 pub spec fn is_junction_ahead(spot: Cell, taxiway: Taxiway, path: [Cell]) -> Bool {
   any step in 1..path.size {

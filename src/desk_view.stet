@@ -120,6 +120,12 @@ fn warning(game: Game, call: Correction) -> Text? {
     return "They can't get there that way, from where they'll be."
   }
 
+  called = morning.moments[call.transmission().end()].aircraft[flight]
+  if phrases.hold_in(call.instructions) is some(:short_of(taxiway) | :give_way(_, taxiway))
+      and not called.crew.will_join(taxiway, called.position.cell) {
+    return "Their route won't join {taxiway.title}, from where they'll be."
+  }
+
   none
 }
 
