@@ -25,6 +25,14 @@ test "Ctrl-C isn't a success" {
   expect main() == 130
 }
 
+test "Ctrl-C quits from a draft, where q doesn't" {
+  run_as_written()
+  Stdin.after(1s, "\r\x1b[A\r2t")
+  Stdin.after(2s, each("q", "?q"))
+  Stdin.after(3s, "\x03")
+  expect main() == 130 and Stdout.out.contains("Where to?")
+}
+
 test "the terminal is put back after SIGTERM" {
   run_as_written()  // If the signal were lost, the program would rightly keep running.
   Signals.after(1s, :term)

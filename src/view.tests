@@ -870,6 +870,42 @@ test "a hold is sent and read back even if the route won't join its taxiway" {
   expect status_on(screen, "Otter 8") == status
 }
 
+test "q does nothing in a draft, even under the help, and quits once the draft is canceled" {
+  var player = Player.in_first_scenario()
+  screen = player.draft_at("0:36", "2tqrc")
+  expect not player.session.has_quit()
+  expect draft_on(screen) == "Otter 8, taxi to Runway 9 via Charlie"
+  expect player.press("?q").contains("How to play")
+  expect player.press(enter) == screen and not player.session.has_quit()
+  _ = player.press(escape + "q")
+  expect player.session.has_quit()
+}
+
+test "q quits on every other screen, with or without the help" {
+  (keys, shown) = each(
+    ("", "Rush Hour"),
+    (enter, "Read back"),
+    (enter + "h", "Hints"),
+    (enter + enter, "Not now"),
+    (enter + up + enter + "2trc" + enter, "End skip"),
+    (enter + up + enter + "2trc" + enter + end, "Everyone got there"),
+  )
+
+  var player = Player.new()
+  expect player.press(keys).contains(shown)
+  _ = player.press(each("q", "?q"))
+  expect player.session.has_quit()
+}
+
+test "q quits on a terminal that's too small, even with a draft begun" {
+  var player = Player.in_first_scenario()
+  _ = player.draft_at("0:36", each("2t", "2t?"))
+  player.session.resize(each((79, 24), (80, 23), (1, 1)))
+  _ = player.press("")
+  _ = player.press("q")
+  expect player.session.has_quit()
+}
+
 test "a screen of any size can be drawn, and a small one says so" (columns: u8, rows: u8) {
   var player = Player.in_first_scenario()
   player.session.resize((Int(columns), Int(rows)))
