@@ -906,6 +906,21 @@ test "q quits on a terminal that's too small, even with a draft begun" {
   expect player.session.has_quit()
 }
 
+test "at each stage of a draft, a key that isn't on offer does nothing, even under the help" {
+  var player = Player.in_first_scenario()
+  _ = player.draft_at("0:36", each("", "2", "2t", "2trc", "2s", "2g", "2g1", "2p"))
+  game = player.app.game else panic("no morning is open")
+  offered = game.choices().map(choice => "{choice.key}") + ["?"]
+  var keys: List<Text> = [up, down, left, right, home, end, "\t"]
+  for code in 32..127 { keys.push("{Char(u8(code))}") }
+
+  screen = player.press(each("", "?"))
+  for key in keys.filter(key => not offered.has(key)) {
+    expect player.press(key) == screen
+    expect not player.session.has_quit()
+  }
+}
+
 test "a screen of any size can be drawn, and a small one says so" (columns: u8, rows: u8) {
   var player = Player.in_first_scenario()
   player.session.resize((Int(columns), Int(rows)))
