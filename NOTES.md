@@ -71,6 +71,8 @@
 - Any call that gets everyone there wins, even one before the mistake or to a crew that made none.
   You can try as often as you like, and each try starts from the original morning.
 - Nothing is saved. The menu's check marks last until you quit.
+- `q` does nothing in a draft, even with the help open over it. It does quit while the screen says
+  that the terminal is too small, even if a draft was begun.
 
 ### Moving your call
 - Each press of `[` or `]` moves the call from where it now is, wherever the clock stands. The map

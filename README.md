@@ -38,7 +38,8 @@ It needs a UTF-8 terminal of at least 80 by 24.
 | `[` `]` | In a replay, moves your call a second earlier or later, if it still fits its gap |
 | r | Takes your call back, to try another |
 | h | Gives a hint. The third is an answer |
-| ?, Esc, q | Help, back, quit |
+| ?, Esc | Help, back |
+| q | Quits, except while you spell a call. Ctrl-C always quits |
 
 To win the first morning, press Enter to open it, ↑ for the quiet gap, Enter to call, `2trc` for
 "Otter 8, taxi to Runway 9 via Charlie", and Enter.

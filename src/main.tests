@@ -30,7 +30,7 @@ test "Ctrl-C quits from a draft, where q doesn't" {
   Stdin.after(1s, "\r\x1b[A\r2t")
   Stdin.after(2s, each("q", "?q"))
   Stdin.after(3s, "\x03")
-  expect main() == 130 and Stdout.out.contains("Where to?")
+  expect main() == 130 and Stdout.out.contains("Your call, at 0:36")
 }
 
 test "the terminal is put back after SIGTERM" {
