@@ -921,6 +921,25 @@ test "at each stage of a draft, a key that isn't on offer does nothing, even und
   }
 }
 
+// The help's sentence about similar call signs, however it's wrapped.
+fn similar_call_sign_rule() -> Text {
+  sentences = help.words().list().join(" ").split_text(". ").map(sentence => "{sentence}")
+  sentences.first_where(sentence => sentence.contains("similar call sign"))
+    else panic("the help has no such rule")
+}
+
+test "the help says why Morning 23's Badger 9 ignores a similar call sign's route" {
+  var player = Player.in_morning(23)
+  screen = player.step_to("0:04")
+  expect screen.contains("► 0:04 TOWER  Otter 9, taxi to")
+  expect status_on(screen, "Badger 9") == "waiting for a route"
+  expect status_on(player.press(down), "Badger 9") == "waiting for a route"
+
+  shown = player.press("?")
+  expect help.lines().all(line => shown.contains(line)) and shown.contains("Enter close")
+  expect similar_call_sign_rule().contains("has asked to taxi")
+}
+
 test "a screen of any size can be drawn, and a small one says so" (columns: u8, rows: u8) {
   var player = Player.in_first_scenario()
   player.session.resize((Int(columns), Int(rows)))
