@@ -2,7 +2,9 @@
 import ./comparison
 import ./draft { Draft }
 import ./map_view
+import ./morning { Flight, Morning, Script }
 import ./phrases { CallSign }
+import ./radio
 import ./scenarios
 import ./transcript
 
@@ -938,6 +940,34 @@ test "the help says why Morning 23's Badger 9 ignores a similar call sign's rout
   shown = player.press("?")
   expect help.lines().all(line => shown.contains(line)) and shown.contains("Enter close")
   expect similar_call_sign_rule().contains("has asked to taxi")
+}
+
+test "whatever was said before, a crew takes a similar call sign's route just when the help says" {
+  (own, twin) = (CallSign { airline: :badger, number: 9 }, CallSign { airline: :otter, number: 9 })
+  var calls = List<radio.Transmission>()
+  for start in [0, 10, 20] {
+    calls.push(
+      each(
+        scenarios.request(start, own, "Gate 1"),
+        scenarios.stand_by(start, own),
+        radio.order(start, own, [:hold(:position)]),
+        radio.order(start, own, [:taxi_to(:cargo)]),
+      )
+    )
+  }
+
+  conditions = [
+    ("has asked to taxi", calls.any(call => call.phrases.has(:request_taxi))),
+    ("has no route yet", not calls.any(call => call.phrases.has(:instruction(:taxi_to(:cargo))))),
+  ]
+  played = Morning.new(Script {
+    flights: [Flight { call_sign: own, from: :gate_1, to: :cargo }],
+    calls: calls + [radio.order(30, twin, [:taxi_to(:runway)])],
+  })
+
+  has_taken_it = played.moments[played.last_second()].aircraft[0].crew.plan.destination == :runway
+  rule = similar_call_sign_rule()
+  expect has_taken_it == conditions.all(((words, is_met)) => is_met or not rule.contains(words))
 }
 
 test "a screen of any size can be drawn, and a small one says so" (columns: u8, rows: u8) {
