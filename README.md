@@ -106,8 +106,8 @@ compiler can see that they hold.
   plans, moves and answers.
 - Your call changes nothing that came before it, and its readback comes through clear. That's tried
   at every second of generated mornings, and of the six with every call that names at most one
-  taxiway. A crew that's waiting for a route can mistake your call and talk over the readback, which
-  none of those calls brings about in the six.
+  taxiway. A crew that has asked to taxi, and has no route yet, can mistake your call and talk over
+  the readback, which none of those calls brings about in the six.
 - The route that a crew picks is the one that a slower search finds.
 - A replay's transcript and radio strip show nothing that's still to come, beyond the rest of a
   transmission that has begun. That's tried at every second of 40 replays, from all six mornings.

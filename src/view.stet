@@ -16,7 +16,8 @@ const help = """
 
   The tower's words in [brackets], and ▒▒▒▒, were talked over, so no
   crew heard them. A readback is exactly what its crew will do. A crew
-  that's waiting for a route takes one meant for a similar call sign.
+  that has asked to taxi, and has no route yet, takes one meant for a
+  similar call sign.
 
   taxi to        8 s, and 2 s a taxiway. The crew fills in any that
                  you leave out, using as few taxiways as it can.
