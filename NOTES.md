@@ -1,9 +1,7 @@
 # Notes
 
 ## Open questions
-- What should `[` or `]` do when my call wouldn't fit at its new second? The ticket has each press
-  move it, but rule 3 outranks that. So the press changes nothing, not even the clock, and doesn't
-  jump to another gap. The key bar says which way there's still room.
+None.
 
 ## Rules that must always hold
 1. A crew acts only on what it heard.
@@ -39,7 +37,8 @@
 - A crew acts as the call ends. It says "say again" if it heard just its call sign, or taxiways with
   no destination, and "unable" if it can't follow the route. It then keeps its old plan.
 - Of the routes that take the taxiways it heard in order, a crew picks the one with the fewest
-  taxiways, and then the shortest. A new route ends any hold.
+  taxiways, and then the shortest.
+- A crew has one hold at a time, so a new one replaces the old. A new route ends any hold.
 - A route may not cross itself, so a crew says "unable" to a full lap of the field.
 - A crew that's giving way goes on once that traffic is on the junction ahead. If the traffic has
   already passed, or goes another way, it waits for good.
@@ -48,6 +47,7 @@
   You can still send the call, and the crew reads it back.
 - Aircraft move one cell every 4 s, and queue behind each other. Two that are nose to nose stay so,
   though their crews still read orders back.
+- Two aircraft that face each other aren't nose to nose if one is waiting to turn away.
 - An aircraft that comes up to the side of one that's holding position is held up there. The two
   become nose to nose only if the hold ends with each still bound for the other's spot. One that
   comes up to its nose doesn't wait for that: they're stuck if each is bound for the other's spot.
@@ -77,6 +77,8 @@
 ### Moving your call
 - Each press of `[` or `]` moves the call from where it now is, wherever the clock stands. The map
   goes on following the same flight.
+- A nudge that wouldn't fit changes nothing, not even the clock, and doesn't jump to another gap. The
+  key bar says which way there's still room.
 - If the verdict was showing, the new one shows at once. Otherwise the replay plays from the call's
   new second, even if it was paused.
 - A win found this way counts like any other, even if you move on before its verdict shows.
@@ -84,6 +86,7 @@
 - The two keys do nothing in the menu, the recording or a draft, or while a dialog is open.
 
 ### The menu's numbered row
+- It takes a typed number, and not a pasted one.
 - The first digit since you came to the row, from another row or from a morning, replaces the old
   number. Backspace counts as typing, so a digit after it is added to what's left. A leading 0 and a
   fourth digit are ignored. With no digit left, Enter does nothing.

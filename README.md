@@ -44,6 +44,9 @@ It needs a UTF-8 terminal of at least 80 by 24.
 To win the first morning, press Enter to open it, ↑ for the quiet gap, Enter to call, `2trc` for
 "Otter 8, taxi to Runway 9 via Charlie", and Enter.
 
+A crew has one hold at a time, so a new "hold position", "hold short" or "give way" replaces the old
+one. That can set a crew moving that had stopped.
+
 On the menu's last row, type a number from 1 to 999, and press Enter. A number always gives the same
 morning, so you can pass it to a friend. Numbers from 300 have four aircraft. From 600 they have
 five, and a second mix-up that does no harm.

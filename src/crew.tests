@@ -66,6 +66,16 @@ test "a hold keeps the route, and ends with a new route or with continue taxi" {
   expect crew.plan == moving
 }
 
+test "a new hold replaces the old" {
+  holds = [Hold.position, :short_of(:bravo), :short_of(:delta), :give_way(otter, :alpha)]
+  (first, second) = (each(holds), each(holds))
+  var crew = Crew.new(heron)
+  _ = crew.is_told(heron, [:taxi_to(:runway), :hold(first)])
+  before = crew.plan
+  _ = crew.is_told(heron, [:hold(second)])
+  expect crew.plan == Plan { ..before, hold: second }
+}
+
 test "a crew gives way to the traffic that was named, and not to one that sounds like it" {
   var crew = Crew.new(otter)
   _ = crew.is_told(otter, [:taxi_to(:cargo), :hold(:give_way(heron, :alpha))])

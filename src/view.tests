@@ -509,6 +509,13 @@ test "digits and Backspace change the numbered row, and only while it's selected
   expect player.press("45" + backspace) == before
 }
 
+test "the numbered row takes a typed number, and not a pasted one" {
+  var player = Player.new()
+  menu = player.press(down.repeat(6))
+  expect player.press("\x1b[200~417\x1b[201~") == menu
+  expect selected_row(player.press("417")) == numbered_row_of("Morning 417 4 aircraft")
+}
+
 test "a numbered morning opens at its standoff, with as many flights as the menu says" {
   (number, count) = each((1, 3), (299, 3), (300, 4), (599, 4), (600, 5), (999, 5))
   var player = Player.new()
