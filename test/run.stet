@@ -1,6 +1,6 @@
 // Types into the built program, PROGRAM, on a terminal of its own, and checks what it draws.
-// It types a very long draft, wins the first scenario, nudges that call to each end of its gap,
-// opens a numbered morning, and quits.
+// It types a very long draft with stray q's in it, wins the first scenario, nudges that call to
+// each end of its gap, opens a numbered morning, and quits.
 import exec
 import net
 import settings
@@ -38,7 +38,7 @@ fn main() {
   for _ in 0..20 {
     terminal.add("{"ab".repeat(24)}ef".bytes)
     wait_for(terminal, edit screen, "Foxtrot”")
-    terminal.add("c".bytes)
+    terminal.add("qc".bytes)
     wait_for(terminal, edit screen, "Charlie”")
   }
 
