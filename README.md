@@ -67,12 +67,13 @@ are only tested. A rule that has a gap of its own ends with it.
 - **Routes.** A crew's route is paved and unbroken, and goes to the place that it heard. It takes
   the taxiways that it heard, in order, counting the one that it has just come along. Which such
   route it picks, and when it says "unable", are only tested.
-- **Holds.** An aircraft moves only along its route. Told to hold position, it stays on its spot.
-  Told to hold short or give way, it doesn't enter that taxiway, but isn't stopped if it's already
-  on it. Only a crew that's giving way ends its hold without a call, and it does so just when the
-  traffic that was named is on the junction ahead. That aircraft do move, every 4 s, when they're
-  free to, is only tested. It isn't proved that one that's holding keeps facing the same way, and at
-  a junction it may not: see the bug in REVIEWS.md.
+- **Holds.** An aircraft moves only along its route. While it's holding position, it neither moves
+  nor turns. Told to hold short or give way, it doesn't enter that taxiway, but isn't stopped if it's
+  already on it. Only a crew that's giving way ends its hold without a call, and it does so just when
+  the traffic that was named is on the junction ahead. That aircraft do move, every 4 s, when they're
+  free to, is only tested.
+- **Delays.** An aircraft whose status is "held up" doesn't make its next move. That one which is
+  blocked gets that status, and names the right aircraft, is only tested.
 - **The ground.** From the time that it has landed until it reaches the runway, an aircraft stays on
   the pavement. It never reverses, jumps, passes through another or shares a spot with one. Two that
   are nose to nose stay so. Which aircraft count as nose to nose, and which pair is reported, are
@@ -117,7 +118,9 @@ compiler can see that they hold.
 - The desk shows whole orders and readbacks, in the six mornings and after generated calls, and a
   draft of any length shows what you last typed. The transcript doesn't jump as you step, and keeps
   at least five rows.
-- The draft warns unless the crew is on the frequency from the call's start to its end.
+- The draft warns unless the crew is on the frequency from the call's start to its end. It warns of
+  a "hold short" or "give way" just when the crew's route has nowhere for that to stop it. That's
+  tried at every second of nine mornings.
 - The rest of the screens, keys and help. One test wins the whole game from the keyboard, and
   another presses keys at random.
 
