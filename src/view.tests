@@ -1,76 +1,19 @@
 // These tests play the game by its keys, with no terminal.
 import ./comparison
 import ./draft { Draft }
-import ./map_view
 import ./morning { Flight, Morning, Script }
 import ./phrases { CallSign }
+import ./player {
+  Player, backspace, down, end, enter, escape, home, keys_for, left, right, second_of, up,
+}
 import ./radio
 import ./scenarios
+import ./screens {
+  answer_on, clock_on, desk_between, draft_on, findings_on, key_bar_on, my_calls_on,
+  numbered_row_of, ordered_on, read_back_on, selected_row, status_on, strip_on, strip_row,
+  transcript_height, transcript_on,
+}
 import ./transcript
-
-const up = "\x1b[A"
-const down = "\x1b[B"
-const right = "\x1b[C"
-const left = "\x1b[D"
-const home = "\x1b[H"
-const enter = "\r"
-const escape = "\x1b"
-const backspace = "\x7f"
-const end = "\x1b[F"
-
-type Player { app: App, session: ui.Session }
-
-fn Player.new() -> Player { Player { app: App.new(), session: ui.Session.new((80, 24)) } }
-
-fn Player.in_first_scenario() -> Player {
-  var player = Player.new()
-  _ = player.press(enter)
-  player
-}
-
-// Returns the text on the screen after these keys.
-fn Player.press(edit self, keys: Str) -> Text {
-  @session.send_keys(keys, uses_alt: false)
-  edit app = @app
-  @session.render((edit provider) => with ui.View = edit provider { show(edit app) }).text()
-}
-
-fn Player.watch(edit self, beats: Size) -> Text {
-  for _ in 0..beats {
-    @session.advance(125ms)
-    _ = @press("")
-  }
-
-  @press("")
-}
-
-// The position of the radio strip among the screen's rows. The transcript is right below it.
-fn strip_row(screen: Str) -> Size {
-  screen.lines().find_where(row => row.starts_with(" Radio ")) else panic("there's no strip")
-}
-
-fn strip_on(screen: Str) -> Text { screen.lines()[strip_row(screen)] }
-
-// The rows of the transcript that have anything on them. The screen's last row lists the keys.
-fn transcript_on(screen: Str) -> List<Text> {
-  rows = screen.lines()
-  rows[strip_row(screen) + 1..rows.size - 1].filter(row => not row.is_blank()).map(row => "{row}")
-}
-
-// The words on the desk between these two, however they're wrapped.
-fn desk_between(screen: Str, before: Str, after: Str) -> Text {
-  rows = screen.lines()[..strip_row(screen)]
-  words = rows.flat_map(row => row.words().list()).join(" ")
-  (_, some(rest)) = words.cut_text(before) else panic("there's no {before} in {screen}")
-  (between, _) = rest.cut_text(after)
-  between.trim()
-}
-
-fn ordered_on(screen: Str) -> Text { desk_between(screen, "• Ordered", "Read back") }
-
-fn read_back_on(screen: Str) -> Text { desk_between(screen, "Read back", "━ Went") }
-
-fn draft_on(screen: Str) -> Text { desk_between(screen, "“", "”") }
 
 test "a scenario opens at the standoff" {
   var player = Player.in_first_scenario()
@@ -214,9 +157,6 @@ test "a draft that's too long for the desk loses its middle" {
   expect screen.contains("Too long: 130 s with the readback, and this gap has 36 s left.")
   expect player.press(enter) == screen
 }
-
-// The strip and the row of keys aren't part of it.
-fn transcript_height(screen: Str) -> Int { screen.lines().size - strip_row(screen) - 2 }
 
 // Whether `shown` is the start and the end of `whole`, with a mark for the words in between.
 fn is_shortened(shown: Str, whole: Str) -> Bool {
@@ -371,32 +311,6 @@ test "hints come one at a time, and end with the answer" {
   expect player.press(enter + "h").contains("At 0:36")
 }
 
-// The keys that spell out a call, which are found by trying those on offer.
-fn keys_for(words: Str, so_far: Draft, flights: [CallSign]) -> Text? {
-  if so_far.words() == words { return "" }
-  if not words.starts_with(so_far.words().trim_suffix("…")) { return none }
-  for choice in so_far.choices(flights) {
-    if keys_for(words, choice.next, flights) is some(rest) { return "{choice.key}{rest}" }
-  }
-
-  none
-}
-
-// The time and the words of the third hint's call.
-fn answer_on(screen: Str) -> (Text, Text) {
-  (before, some(after)) = screen.cut_text(", say “") else panic("there's no answer in {screen}")
-  (words, some(_)) = after.cut_text("”.") else panic("the answer is cut off in {screen}")
-  (before.last_bytes(4), words)
-}
-
-fn second_of(time: Str) -> Int {
-  [some(minutes), some(seconds)] = time.split(':').map(part => part.to_int()) else {
-    panic("{time} isn't a time")
-  }
-
-  60 * minutes + seconds
-}
-
 test "in every morning, a player who does just what the third hint says wins" {
   index = each(0..scenarios.all.size)
   var player = Player.new()
@@ -468,23 +382,6 @@ test "the whole game can be won from the keyboard" {
   expect menu.contains("Every morning is mended.") and selected_row(menu).starts_with("Morning 1 ")
 }
 
-// The words of the menu's selected row, after its "►".
-fn selected_row(menu: Str) -> Text {
-  [row] = menu.lines().filter(line => line.trim().starts_with("►")) else {
-    panic("there isn't just one row selected in {menu}")
-  }
-
-  row.words().list()[1..].join(" ")
-}
-
-fn numbered_row_of(words: Str) -> Text { "{words} type a number, 1 to 999" }
-
-fn Player.in_morning(number: Int) -> Player {
-  var player = Player.new()
-  _ = player.press("{down.repeat(6)}{number}{enter}")
-  player
-}
-
 test "digits and Backspace change the numbered row, and only while it's selected" {
   var player = Player.new()
   expect selected_row(player.press("")) == "First Light 2 aircraft"
@@ -530,36 +427,6 @@ test "a numbered morning opens at its standoff, with as many flights as the menu
   expect screen.count("facing") == 2
   last = transcript_on(screen).last() else panic("there's no transcript")
   expect last.starts_with("►") and last.contains("we're nose to nose with")
-}
-
-// Returns the screen once the replay is over.
-fn Player.win(edit self) -> Text {
-  scenario = @app.game?.scenario else panic("no morning is open")
-  words = transcript.text_of(transcript.recorded([scenario.solution.transmission()], 0))
-  flights = scenario.script.flights.map(flight => flight.call_sign)
-  keys = keys_for(words, :crew, flights) else panic("“{words}” can't be typed")
-  screen = @press(home + right.repeat(scenario.solution.start) + enter + keys + enter + end)
-  expect screen.contains("Everyone got there")
-  screen
-}
-
-// Reads the hints, and makes the third one's call `delay` seconds late. Returns the last screen.
-fn Player.follow_hints(edit self, delay: Int) -> Text {
-  scenario = @app.game?.scenario else panic("no morning is open")
-  hints = @press("h" + enter + "h" + enter + "h")
-  expect scenario.hints.all(hint => hints.contains(hint))
-  (time, words) = answer_on(hints)
-  expect hints.contains("The crew to call is {words.cut(',').0}.")
-
-  flights = scenario.script.flights.map(flight => flight.call_sign)
-  keys = keys_for(words, :crew, flights) else panic("“{words}” can't be typed")
-  if edit @app.game is some(game) { game.go_to(second_of(time) + delay) }
-  expect @press(enter + enter + keys).contains("It fits")
-  @press(enter + end)
-}
-
-fn findings_on(screen: Str) -> Text {
-  desk_between(screen, "Everyone got there ", "Radio").replace("─", "").trim()
 }
 
 test "in all 999 mornings, typing the third hint wins, and the hints and findings are shown whole" {
@@ -652,23 +519,6 @@ test "numbered mornings don't count toward the closing line" {
   expect player.press(enter).contains("Every morning is mended")
 }
 
-// The title bar's clock, which has "►" before it while it's running.
-fn clock_on(screen: Str) -> Text {
-  title = screen.lines()[0]
-  "{if title.contains("►") { "► " } else { "" }}{title.last_bytes(4)}"
-}
-
-// The transcript's YOU lines, without the cursor.
-fn my_calls_on(screen: Str) -> List<Text> {
-  rows = transcript_on(screen).filter(row => row.contains(" YOU "))
-  rows.map(row => row.trim_prefix("►").words().list().join(" "))
-}
-
-// Steps the recording to that second, and sends the call that these keys spell.
-fn Player.send(edit self, time: Str, keys: Str) -> Text {
-  @press(home + right.repeat(second_of(time)) + enter + keys + enter)
-}
-
 test "a nudge at the verdict shows the new one at once, and a win that it finds counts" {
   var player = Player.in_first_scenario()
   _ = player.send("1:00", "1g2d")
@@ -749,8 +599,6 @@ test "a nudge past either end of the gap changes nothing, and the other key stil
   expect my_calls_on(player.press(inward)) == ["{next} YOU Otter 8, taxi to Runway 9 via Charlie"]
 }
 
-fn key_bar_on(screen: Str) -> Text { screen.lines()[23].trim() }
-
 // The third is the widest that the bar gets, and the last call fills its gap.
 test "the replay's key bar is whole, and says which way there's room to nudge" {
   (time, keys, then, start) = each(
@@ -772,16 +620,6 @@ test "the help tells of the nudge keys" {
   _ = player.send("0:45", "2trc")
   expect player.press(end + "?").contains("[ and ] move it a second earlier or later")
 }
-
-// What the strip by the map says that this flight is doing.
-fn status_on(screen: Str, call_sign: Str) -> Text {
-  rows = screen.lines()[..=map_view.rows]
-  at = rows.find_where(row => row.contains(" {call_sign.pad_end(10)} for "))
-    else panic("{call_sign} has no strip in {screen}")
-  rows[at + 1].char_list()[map_view.columns..].map(letter => "{letter}").join("").trim()
-}
-
-fn Player.step_to(edit self, time: Str) -> Text { @press(home + right.repeat(second_of(time))) }
 
 test "in Morning 801, a crew that's holding position keeps still with another at its side" {
   var player = Player.in_morning(801)
@@ -834,17 +672,6 @@ test "two that face each other are only held up, if one is waiting to turn away"
   expect screen.contains("4►◄5")
   expect status_on(screen, "Puffin 647") == "held up by Heron 694"
   expect status_on(screen, "Heron 694") == "held up by Badger 3"
-}
-
-fn Player.in_rush_hour() -> Player {
-  var player = Player.new()
-  _ = player.press(down.repeat(5) + enter)
-  player
-}
-
-fn Player.draft_at(edit self, time: Str, keys: Str) -> Text {
-  _ = @step_to(time)
-  @press(enter + keys)
 }
 
 test "a draft of hold short warns if the route won't join that taxiway, after other warnings" {
