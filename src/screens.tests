@@ -1,10 +1,10 @@
 // Helpers that read the parts of a screen from its text, from the top down.
 import ./map_view
 
-// The title bar's clock, which has "►" before it while it's running.
+// The clock at the end of the title bar, which has "► " before it while it's running.
 pub fn clock_on(screen: Str) -> Text {
-  title = screen.lines()[0]
-  "{if title.contains("►") { "► " } else { "" }}{title.last_bytes(4)}"
+  clock = screen.lines()[0].split_text("  ").last() else panic("there's no title bar in {screen}")
+  clock.trim()
 }
 
 // What the strip by the map says that this flight is doing.

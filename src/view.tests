@@ -1,11 +1,9 @@
 // These tests play the game by its keys, with no terminal.
 import ./comparison
-import ./draft { Draft }
+import ./draft
 import ./morning { Flight, Morning, Script }
 import ./phrases { CallSign }
-import ./player {
-  Player, backspace, down, end, enter, escape, home, keys_for, left, right, second_of, up,
-}
+import ./player { Player, backspace, down, end, enter, escape, home, left, right, second_of, up }
 import ./radio
 import ./scenarios
 import ./screens {
@@ -16,33 +14,33 @@ import ./screens {
 import ./transcript
 
 test "a scenario opens at the standoff" {
-  var player = Player.in_first_scenario()
+  var player = Player.in_scenario("First Light")
   screen = player.press("")
   expect screen.contains("► 1:12 pilot  Heron 421, we're nose to nose with Otter 8!")
   expect screen.contains("▼2") and screen.contains("▲1")
 }
 
 test "the arrows step by a line or a second, and stop at the ends" {
-  var player = Player.in_first_scenario()
+  var player = Player.in_scenario("First Light")
   expect player.press(up).contains("► 0:36        · · · quiet for 36 s")
   expect player.press(up + up).contains("► 0:23 TOWER  Otter 8, taxi")
-  expect player.press(down + right + right + left).lines()[0].ends_with("0:31")
-  expect player.press(home + left + up).lines()[0].ends_with("0:00")
-  expect player.press(end + right + down).lines()[0].ends_with("1:17")
+  expect clock_on(player.press(down + right + right + left)) == "0:31"
+  expect clock_on(player.press(home + left + up)) == "0:00"
+  expect clock_on(player.press(end + right + down)) == "1:17"
 }
 
 test "space plays and pauses, and playing stops at the end" {
-  var player = Player.in_first_scenario()
+  var player = Player.in_scenario("First Light")
   _ = player.press(end + " ")
-  expect player.watch(8).lines()[0].ends_with("► 0:08")
+  expect clock_on(player.watch(8)) == "► 0:08"
   _ = player.press(" ")
-  expect player.watch(8).lines()[0].ends_with("  0:08")
+  expect clock_on(player.watch(8)) == "0:08"
   _ = player.press(" ")
-  expect player.watch(100).lines()[0].ends_with("  1:17")
+  expect clock_on(player.watch(100)) == "1:17"
 }
 
 test "the desk compares the flight that a line names, or the one that's picked by number" {
-  var player = Player.in_first_scenario()
+  var player = Player.in_scenario("First Light")
   expect player.press("").contains("Went       from East exit via Bravo, Delta")
   expect player.press(up + up).contains("Read back  taxi to Runway 9 via Alpha, Bravo, Otter 8")
   expect player.press("1").contains("►1 Heron 421  for Gate 2")
@@ -50,14 +48,14 @@ test "the desk compares the flight that a line names, or the one that's picked b
 }
 
 test "a call can't begin while someone is talking, or after the standoff's report" {
-  var player = Player.in_first_scenario()
+  var player = Player.in_scenario("First Light")
   expect player.press(enter).contains("Someone is talking.")
   expect player.press(enter + end + enter).contains("It's too late now.")
 }
 
 test "a good call replays the rest of the morning, and then the findings are shown" {
-  var player = Player.in_first_scenario()
-  expect player.press(up + enter + "2trc").contains("It fits: 10 s with the readback.")
+  var player = Player.in_scenario("First Light")
+  expect player.draft_at("0:36", "2trc").contains("It fits: 10 s with the readback.")
   screen = player.press(enter)
   expect screen.contains("► 0:36 YOU    Otter 8, taxi to Runway 9 via Charlie")
   expect not screen.contains("0:41") and not screen.contains("Everyone got there")
@@ -67,28 +65,31 @@ test "a good call replays the rest of the morning, and then the findings are sho
 }
 
 test "a call that's too long for its gap isn't sent, until it's shortened" {
-  var player = Player.in_first_scenario()
-  screen = player.press(left.repeat(11) + enter + "2trcb" + enter)
+  var player = Player.in_scenario("First Light")
+  screen = player.send("1:01", "2trcb")
   expect screen.contains("Too long: 12 s with the readback, and this gap has 11 s left.")
   expect player.press(backspace + enter + end).contains("Everyone got there")
 }
 
 test "a bad call says who's stranded, and the next call replaces it" {
-  var player = Player.in_first_scenario()
-  expect player.press(up + enter + "2p" + enter + end).contains("Otter 8 is holding position.")
+  var player = Player.in_scenario("First Light")
+  _ = player.send("0:36", "2p")
+  expect player.press(end).contains("Otter 8 is holding position.")
   expect player.press("r").contains("► 0:36        · · · quiet for 36 s")
 
   // If the hold were still there, releasing it this late would keep the two apart.
-  screen = player.press(right.repeat(30) + enter + "2c" + enter + end)
+  _ = player.send("1:06", "2c")
+  screen = player.press(end)
   expect screen.contains("Heron 421 is facing Otter 8.") and not screen.contains("hold position")
 }
 
 test "a replay lists a quiet only once the call that ends it has begun" {
-  var player = Player.in_first_scenario()
-  _ = player.press(up + enter + "2c" + enter + right.repeat(5))
+  var player = Player.in_scenario("First Light")
+  _ = player.send("0:36", "2c")
+  _ = player.step_to("0:41")
   for second in 42..=71 {
     screen = player.press(right)
-    expect screen.lines()[0].ends_with(transcript.clock(second))
+    expect clock_on(screen) == transcript.clock(second)
     expect transcript_on(screen).last() == "► 0:39 pilot  continue taxi, Otter 8"
     expect not screen.contains("quiet")
   }
@@ -100,18 +101,20 @@ test "a replay lists a quiet only once the call that ends it has begun" {
 }
 
 test "a replay shows nothing of a call in the second before it begins" {
-  var player = Player.in_first_scenario()
-  screen = player.press(up + enter + "2c" + enter + right.repeat(35))
-  expect screen.lines()[0].ends_with("1:11")
+  var player = Player.in_scenario("First Light")
+  _ = player.send("0:36", "2c")
+  screen = player.step_to("1:11")
+  expect clock_on(screen) == "1:11"
   expect not transcript_on(screen).any(row => row.contains("nose to nose"))
   expect strip_on(screen).ends_with("┃")
 }
 
 test "the arrows skip a replay's quiets, and stop on the recording's" {
-  var player = Player.in_first_scenario()
-  expect player.press(up + enter + "2c" + enter + down).contains("► 0:39 pilot")
+  var player = Player.in_scenario("First Light")
+  _ = player.send("0:36", "2c")
+  expect player.press(down).contains("► 0:39 pilot")
   expect player.press(down).contains("► 1:12 pilot")
-  expect player.press(up).lines()[0].ends_with("0:39")
+  expect clock_on(player.press(up)) == "0:39"
 
   expect player.press("r" + up + down).contains("► 0:36        · · · quiet for 36 s")
   expect player.press(down + up).contains("► 0:36        · · · quiet for 36 s")
@@ -119,38 +122,41 @@ test "the arrows skip a replay's quiets, and stop on the recording's" {
 
 test "a replay that loses has scrolled as far as one that wins, and neither lists a quiet" {
   screens = ["2c", "2trc"].map(keys => {
-    var player = Player.in_first_scenario()
-    player.press(up + enter + keys + enter + right.repeat(19))
+    var player = Player.in_scenario("First Light")
+    _ = player.send("0:36", keys)
+    player.step_to("0:55")
   })
 
-  expect screens.all(screen => screen.lines()[0].ends_with("0:55"))
+  expect screens.all(screen => clock_on(screen) == "0:55")
   columns = screens.map(screen => strip_on(screen).char_list().find('┃'))
   expect columns[0] is not none and columns[0] == columns[1]
   expect screens.all(screen => not screen.contains("quiet"))
 }
 
 test "the desk shows a long readback's call sign, and the transcript stays where it is" {
-  var player = Player.new()
-  _ = player.press(down + down + enter + home + right.repeat(46) + enter + "2p" + enter)
-  early = player.press(home + right.repeat(10))
-  screen = player.press(right.repeat(70) + "2")
+  var player = Player.in_scenario("Two Herons")
+  _ = player.send("0:46", "2p")
+  early = player.step_to("0:10")
+  _ = player.step_to("1:20")
+  screen = player.press("2")
   expect read_back_on(screen)
     == "taxi to Gate 2 via Bravo, Delta, give way to Otter 8 at Delta, Heron 412"
   expect strip_row(screen) == strip_row(early)
 }
 
 test "a long call is shown whole, as a draft and once it's sent" {
-  var player = Player.in_first_scenario()
+  var player = Player.in_scenario("First Light")
   route = "taxi to Cargo via Bravo, Delta, Alpha, Echo, Bravo, Foxtrot, Alpha"
-  drafted = player.press(up + enter + "1tcbdaebfa")
+  drafted = player.draft_at("0:36", "1tcbdaebfa")
   expect draft_on(drafted) == "Heron 421, {route}" and drafted.contains("It fits: 22 s")
-  sent = player.press(enter + right.repeat(11))
+  _ = player.press(enter)
+  sent = player.step_to("0:47")
   expect ordered_on(sent) == route and read_back_on(sent) == "{route}, Heron 421"
 }
 
 test "a draft that's too long for the desk loses its middle" {
-  var player = Player.in_first_scenario()
-  screen = player.press(up + enter + "2tr" + "ab".repeat(30) + "f")
+  var player = Player.in_scenario("First Light")
+  screen = player.draft_at("0:36", "2tr" + "ab".repeat(30) + "f")
   shown = draft_on(screen)
   expect shown.starts_with("Otter 8, taxi to Runway 9") and shown.contains(" … ")
   expect shown.ends_with("Alpha, Bravo, Foxtrot")
@@ -167,10 +173,10 @@ fn is_shortened(shown: Str, whole: Str) -> Bool {
 // Steps through the whole morning, following one flight.
 fn Player.check_desk(edit self, flight: Size) {
   opening = @press("{home}{flight + 1}")
-  game = @app.game else panic("no morning is open")
-  for now in 0..game.morning().last_second() {
+  morning = @game().morning()
+  for now in 0..morning.last_second() {
     screen = @press(if now == 0 { "" } else { right })
-    due = comparison.compare(game.morning(), flight, now)
+    due = comparison.compare(morning, flight, now)
     for (shown, pieces) in [
       (ordered_on(screen), due.ordered),
       (read_back_on(screen), due.read_back),
@@ -187,29 +193,19 @@ fn Player.check_desk(edit self, flight: Size) {
 }
 
 test "all through the six mornings, mended or not, the desk shows whole orders and readbacks" {
-  index = each(0..scenarios.all.size)
-  scenario = scenarios.all[index]
-  var player = Player.new()
-  _ = player.press(down.repeat(index) + enter)
-  if each(false, true) {
-    words = transcript.text_of(transcript.recorded([scenario.solution.transmission()], 0))
-    flights = scenario.script.flights.map(flight => flight.call_sign)
-    keys = keys_for(words, :crew, flights) else panic("“{words}” can't be typed")
-    _ = player.press(home + right.repeat(scenario.solution.start) + enter + keys + enter)
-  }
-
+  scenario = scenarios.all[each(0..scenarios.all.size)]
+  var player = Player.in_scenario(scenario.title)
+  if each(false, true) { player.send_solution() }
   player.check_desk(each(0..scenario.script.flights.size))
 }
 
 fn Player.drafted_words(self) -> Text {
-  some(game) = @app.game else panic("no morning is open")
-  :drafting(current, _) = game.mode else panic("there's no draft")
+  :drafting(current, _) = @game().mode else panic("there's no draft")
   current.words()
 }
 
 fn Player.offered(self, pick: u8) -> draft.Choice {
-  some(game) = @app.game else panic("no morning is open")
-  choices = game.choices()
+  choices = @game().choices()
   choices[pick % choices.size]
 }
 
@@ -221,10 +217,10 @@ test "the desk shows all of any call that fits, and of its readback" (
   may_be_unable: Bool,
   extra_columns: u8,
 ) {
-  var player = Player.in_first_scenario()
+  var player = Player.in_scenario("First Light")
   player.session.resize((80 + extra_columns % 20, 24))
   flight = if is_heron { 0 } else { 1 }
-  _ = player.press(up + enter + "{flight + 1}t{if to_cargo { "c" } else { "r" }}")
+  _ = player.draft_at("0:36", "{flight + 1}t{if to_cargo { "c" } else { "r" }}")
   for pick in picks {
     screen = player.press("{player.offered(pick).key}")
     expect draft_on(screen) == player.drafted_words()
@@ -238,8 +234,8 @@ test "the desk shows all of any call that fits, and of its readback" (
 }
 
 test "the wordiest call that fits is shown whole" {
-  var player = Player.in_first_scenario()
-  screen = player.press(up + enter + "1tr" + "cf".repeat(7))
+  var player = Player.in_scenario("First Light")
+  screen = player.draft_at("0:36", "1tr" + "cf".repeat(7))
   expect draft_on(screen) == player.drafted_words()
   expect player.press("c").contains("Too long")
   expect player.press(backspace + enter).contains("YOU")
@@ -251,10 +247,10 @@ test "on any screen, a draft shows what I last typed, and loses words only for l
   extra_columns: u8,
   extra_rows: u8,
 ) {
-  var player = Player.in_first_scenario()
+  var player = Player.in_scenario("First Light")
   columns = 80 + extra_columns % 40
   player.session.resize((columns, 24 + extra_rows % 4))
-  _ = player.press(up + enter + "2tr")
+  _ = player.draft_at("0:36", "2tr")
   for pick in picks {
     choice = player.offered(pick)
     screen = player.press("{choice.key}")
@@ -269,33 +265,30 @@ test "on any screen, a draft shows what I last typed, and loses words only for l
 }
 
 test "a draft warns of an impossible route, and can be undone or canceled" {
-  var player = Player.in_first_scenario()
-  expect player.press(up + enter + "2trcf").contains("They can't get there that way")
+  var player = Player.in_scenario("First Light")
+  expect player.draft_at("0:36", "2trcf").contains("They can't get there that way")
   expect player.press(backspace.repeat(3)).contains("“Otter 8, taxi to …”")
   expect not player.press(each(backspace.repeat(3), escape)).contains("Your call")
 }
 
 test "a draft warns that a crew hasn't landed yet" {
-  var player = Player.new()
-  _ = player.press(down + enter + home + right.repeat(35))
-  expect player.press(enter + "3p").contains("Puffin 60 won't be on this frequency.")
+  var player = Player.in_scenario("Stepped On")
+  expect player.draft_at("0:35", "3p").contains("Puffin 60 won't be on this frequency.")
 }
 
 // Puffin 60 lands at 0:42. The first call is over by then, and the second has just a word to go.
 test "a crew doesn't answer a call that began before it landed, as the draft warns" {
-  (second, keys) = each((38, "3t1"), (40, "3p"))
-  var player = Player.new()
-  _ = player.press(down + enter + home + right.repeat(second))
-  desk = player.press(enter + keys)
+  (time, keys) = each(("0:38", "3t1"), ("0:40", "3p"))
+  var player = Player.in_scenario("Stepped On")
+  desk = player.draft_at(time, keys)
   _ = player.press(enter)
-  expect player.watch(45 - second).contains("Read back  nothing")
+  expect player.watch(45 - second_of(time)).contains("Read back  nothing")
   expect desk.contains("Puffin 60 won't be on this frequency.")
 }
 
 test "a crew that has reached the runway doesn't answer, as the draft warns" {
-  var player = Player.new()
-  _ = player.press(down.repeat(5) + enter + home + right.repeat(77))
-  expect player.press(enter + "2p").contains("Puffin 60 won't be on this frequency.")
+  var player = Player.in_scenario("Rush Hour")
+  expect player.draft_at("1:17", "2p").contains("Puffin 60 won't be on this frequency.")
   _ = player.press(enter)
   screen = player.watch(11)
   expect screen.contains("1:17 YOU    Puffin 60, hold position")
@@ -303,7 +296,7 @@ test "a crew that has reached the runway doesn't answer, as the draft warns" {
 }
 
 test "hints come one at a time, and end with the answer" {
-  var player = Player.in_first_scenario()
+  var player = Player.in_scenario("First Light")
   first = player.press("h")
   expect first.contains("word by word") and not first.contains("its route again")
   expect not player.press(enter + "h").contains("At 0:36")
@@ -312,25 +305,22 @@ test "hints come one at a time, and end with the answer" {
 }
 
 test "in every morning, a player who does just what the third hint says wins" {
-  index = each(0..scenarios.all.size)
-  var player = Player.new()
-  _ = player.press(down.repeat(index) + enter + "h" + enter + "h" + enter)
-  (time, words) = answer_on(player.press("h"))
-  second = second_of(time)
-  flights = scenarios.all[index].script.flights.map(flight => flight.call_sign)
-  keys = keys_for(words, :crew, flights) else panic("“{words}” can't be typed")
+  scenario = scenarios.all[each(0..scenarios.all.size)]
+  var player = Player.in_scenario(scenario.title)
+  (time, words) = answer_on(player.read_all_hints())
+  expect second_of(time) == scenario.solution.start
 
-  expect second == scenarios.all[index].solution.start
-  desk = player.press(enter + home + right.repeat(second) + enter + keys)
+  _ = player.press(enter)
+  desk = player.draft_at(time, player.keys_for(words))
   expect desk.contains("Your call, at {time}") and desk.contains("It fits")
   expect player.press(enter + end).contains("Everyone got there")
 }
 
 test "the help fits the screen, and the clock waits for it" {
-  var player = Player.in_first_scenario()
+  var player = Player.in_scenario("First Light")
   screen = player.press(home + " ?")
   expect help.lines().all(line => screen.contains(line))
-  expect player.watch(8).lines()[0].ends_with("0:00")
+  expect clock_on(player.watch(8)) == "► 0:00"
 }
 
 test "the help says how long each kind of call takes" {
@@ -342,8 +332,8 @@ test "the help says how long each kind of call takes" {
     ("2c", "continue taxi", 6),
   )
 
-  var player = Player.in_first_scenario()
-  expect player.press(up + enter + keys).contains("It fits: {seconds} s with the readback.")
+  var player = Player.in_scenario("First Light")
+  expect player.draft_at("0:36", keys).contains("It fits: {seconds} s with the readback.")
   expect help.lines().any(line => line.starts_with(row) and line.contains(" {seconds} s"))
   if row == "taxi to" {
     expect player.press("c").contains("It fits: 10 s") and help.contains("2 s a taxiway")
@@ -351,15 +341,17 @@ test "the help says how long each kind of call takes" {
 }
 
 test "Esc cancels a draft before it leaves, and leaving isn't solving" {
-  var player = Player.in_first_scenario()
-  expect player.press(up + enter + escape).contains("quiet for 36 s")
+  var player = Player.in_scenario("First Light")
+  _ = player.draft_at("0:36", "")
+  expect player.press(escape).contains("quiet for 36 s")
   expect player.press(enter + "2p" + enter + end + enter).contains("That didn't do it")
   expect not player.press(escape).contains("✓") and player.app.game is none
 }
 
 test "a morning that was won keeps its check mark, though a later try fails" {
-  var player = Player.in_first_scenario()
-  expect player.press(up + enter + "2trc" + enter + end).contains("Everyone got there")
+  var player = Player.in_scenario("First Light")
+  _ = player.send("0:36", "2trc")
+  expect player.press(end).contains("Everyone got there")
 
   // She takes the call back, or leaves and opens the morning again.
   _ = player.press(each("r", escape + up + enter + up))
@@ -370,9 +362,16 @@ test "a morning that was won keeps its check mark, though a later try fails" {
 
 test "the whole game can be won from the keyboard" {
   var player = Player.new()
-  calls = [(36, "2trc"), (35, "2g1d"), (46, "2p"), (41, "1t2c"), (98, "1tcf"), (77, "4g3d")]
-  for (second, keys) in calls {
-    _ = player.press(enter + home + right.repeat(second) + enter + keys + enter)
+  for (time, keys) in [
+    ("0:36", "2trc"),
+    ("0:35", "2g1d"),
+    ("0:46", "2p"),
+    ("0:41", "1t2c"),
+    ("1:38", "1tcf"),
+    ("1:17", "4g3d"),
+  ] {
+    _ = player.press(enter)
+    _ = player.send(time, keys)
     screen = player.press(end)
     expect screen.contains("Everyone got there") and not screen.contains("…")
     _ = player.press(enter)
@@ -421,7 +420,7 @@ test "a numbered morning opens at its standoff, with as many flights as the menu
 
   screen = player.press(enter)
   expect screen.starts_with(" Marrow Fen Airport: Morning {number} ")
-  expect screen.lines()[0].last_bytes(4) <= "3:00"
+  expect clock_on(screen) <= "3:00"
   expect screen.lines()[1..11].count(row => row.contains(" for ") and not row.contains("waiting"))
     == count
   expect screen.count("facing") == 2
@@ -434,16 +433,15 @@ test "in all 999 mornings, typing the third hint wins, and the hints and finding
   first = 1 + 37 * each(0..27)
   for number in first..first + 37 {
     var player = Player.in_morning(number)
-    scenario = player.app.game?.scenario else panic("no morning is open")
-    expect findings_on(player.follow_hints(0)) == scenario.findings
+    expect findings_on(player.follow_hints()) == player.game().scenario.findings
   }
 }
 
 test "Morning 417's hints point to a spoiled order, and its call wins up to 2 s late" {
   var player = Player.in_morning(417)
   expect player.press("h").contains("The order that went wrong is at 1:47.")
-  lines = transcript_on(player.press(enter + home + right.repeat(107)))
-  expect lines.last_items(3) == [
+  _ = player.press(enter)
+  expect transcript_on(player.step_to("1:47")).last_items(3) == [
     "► 1:47 TOWER  Petrel 6, taxi to Gate 1 via Bravo, [Charlie], Alpha",
     "  1:52 truck  ▒▒▒▒",
     "  1:54 pilot  taxi to Gate 1 via Bravo, Alpha, Petrel 6",
@@ -455,7 +453,7 @@ test "Morning 417's hints point to a spoiled order, and its call wins up to 2 s 
 
 test "Morning 600's findings name the cause and the harmless mix-up" {
   var player = Player.in_morning(600)
-  expect findings_on(player.follow_hints(0))
+  expect findings_on(player.follow_hints())
     == [
       "In the order at 0:21, Puffin 7 was waiting for a route, and took the one for “Heron 7”.",
       "That was the cause. The other mix-up was harmless.",
@@ -468,30 +466,28 @@ test "Morning 449 keeps its flights, its standoff and its third hint" {
   screen = player.press("")
   expect ["Otter 3", "Badger 3", "Petrel 85", "Puffin 29"].all(name => screen.contains(name))
   expect transcript_on(screen).last() == "► 1:56 pilot  Otter 3, we're nose to nose with Puffin 29!"
-  hints = player.press("h" + enter + "h" + enter + "h")
-  expect hints.contains("At 0:31, say “Otter 3, hold position”.")
+  expect player.read_all_hints().contains("At 0:31, say “Otter 3, hold position”.")
   _ = player.press(enter)
-  expect player.follow_hints(0).contains("Everyone got there")
+  expect player.follow_hints().contains("Everyone got there")
 }
 
 test "a morning is the same whether I start in it, or come to it after others" {
-  var started = Player { app: App.in_morning(417), session: ui.Session.new((80, 24)) }
-  var came = Player.in_first_scenario()
-  _ = came.win()
+  var started = Player.new(App.in_morning(417))
+  var came = Player.in_scenario("First Light")
+  came.win()
   _ = came.press(enter + down.repeat(5) + "5" + enter + escape + "417" + enter)
 
   expect started.press("").contains("Marrow Fen Airport: Morning 417")
-  for keys in ["", "h" + enter + "h" + enter + "h", enter + home] {
-    expect started.press(keys) == came.press(keys)
-  }
-
+  expect started.press("") == came.press("")
+  expect started.read_all_hints() == came.read_all_hints()
+  expect started.press(enter + home) == came.press(enter + home)
   for _ in 0..25 { expect started.press(down) == came.press(down) }
   expect selected_row(started.press(escape)) == numbered_row_of("Morning 417 4 aircraft")
 }
 
 test "a win moves the number on, and only that number has a check mark" {
   var player = Player.in_morning(417)
-  _ = player.win()
+  player.win()
   menu = player.press(enter)
   expect selected_row(menu) == numbered_row_of("Morning 418 4 aircraft") and not menu.contains("✓")
   expect selected_row(player.press(enter + escape)) == numbered_row_of("Morning 418 4 aircraft")
@@ -499,7 +495,7 @@ test "a win moves the number on, and only that number has a check mark" {
   expect selected_row(player.press(enter + escape)) == numbered_row_of("✓ Morning 417 4 aircraft")
 
   _ = player.press("999" + enter)
-  _ = player.win()
+  player.win()
   expect selected_row(player.press(escape)) == numbered_row_of("✓ Morning 999 5 aircraft")
 }
 
@@ -508,19 +504,19 @@ test "numbered mornings don't count toward the closing line" {
   _ = player.press(down)
   for _ in 0..6 {
     _ = player.press(enter)
-    _ = player.win()
+    player.win()
     _ = player.press(enter)
   }
 
   menu = player.press("1")
   expect menu.count("✓") == 6 and not menu.contains("Every morning is mended")
   _ = player.press(up.repeat(6) + enter)
-  _ = player.win()
+  player.win()
   expect player.press(enter).contains("Every morning is mended")
 }
 
 test "a nudge at the verdict shows the new one at once, and a win that it finds counts" {
-  var player = Player.in_first_scenario()
+  var player = Player.in_scenario("First Light")
   _ = player.send("1:00", "1g2d")
   for (key, time, verdict, clock) in [
     (end, "1:00", "That didn't do it", "1:17"),
@@ -539,7 +535,7 @@ test "a nudge at the verdict shows the new one at once, and a win that it finds 
 }
 
 test "a nudge before the verdict plays on from the call's new second, even after a pause" {
-  var player = Player.in_first_scenario()
+  var player = Player.in_scenario("First Light")
   _ = player.send("0:40", "2trc")
   expect clock_on(player.press(" " + right.repeat(15))) == "0:55"
   moved = player.press("]")
@@ -576,9 +572,13 @@ test "a numbered morning that's won by a nudge moves the number on, and has its 
 test "the nudge keys do nothing in the menu, the recording, a draft or a dialog" {
   key = each("[", "]")
   var player = Player.new()
+  menu = player.press("")
+  expect menu.contains("Rush Hour") and player.press(key) == menu
+
+  _ = player.press(enter)
+  _ = player.step_to("0:45")
   for (keys, shown) in [
-    ("", "Rush Hour"),
-    (enter + home + right.repeat(45), "quiet for 36 s"),
+    ("", "quiet for 36 s"),
     (enter + "2trc", "Your call, at 0:45"),
     (enter + end + "?", "How to play"),
   ] {
@@ -592,7 +592,7 @@ test "the nudge keys do nothing in the menu, the recording, a draft or a dialog"
 // The gap is from 0:36 to 1:12, and the call takes 10 s with its readback.
 test "a nudge past either end of the gap changes nothing, and the other key still works" {
   (time, outward, inward, next) = each(("0:36", "[", "]", "0:37"), ("1:02", "]", "[", "1:01"))
-  var player = Player.in_first_scenario()
+  var player = Player.in_scenario("First Light")
   _ = player.send(time, "2trc")
   screen = player.press(each("", right.repeat(3), end))
   expect player.press(outward.repeat(each(1, 40))) == screen
@@ -610,13 +610,13 @@ test "the replay's key bar is whole, and says which way there's room to nudge" {
     ("0:36", "1trcfcfcfcfcfcfcf", "", "End skip  r retry  [ ] no room"),
   )
 
-  var player = Player.in_first_scenario()
+  var player = Player.in_scenario("First Light")
   _ = player.send(time, keys)
   expect key_bar_on(player.press(then)) == "{start}  Space play  ↑↓←→ step  Esc menu  q quit"
 }
 
 test "the help tells of the nudge keys" {
-  var player = Player.in_first_scenario()
+  var player = Player.in_scenario("First Light")
   _ = player.send("0:45", "2trc")
   expect player.press(end + "?").contains("[ and ] move it a second earlier or later")
 }
@@ -640,7 +640,7 @@ test "in Morning 801, a crew that's holding position keeps still with another at
 }
 
 test "an aircraft at the side of one that's holding position is held up, and reports nothing" {
-  var player = Player.in_first_scenario()
+  var player = Player.in_scenario("First Light")
   _ = player.send("1:01", "2p")
   screen = player.press(end)
   expect clock_on(screen) == "1:20" and not screen.contains("nose to nose")
@@ -650,7 +650,7 @@ test "an aircraft at the side of one that's holding position is held up, and rep
 }
 
 test "an aircraft that comes up to the nose of one that's holding position is stuck" {
-  var player = Player.in_first_scenario()
+  var player = Player.in_scenario("First Light")
   _ = player.send("0:53", "2p")
   expect not player.step_to("1:27").contains("facing")
   screen = player.press(right)
@@ -685,21 +685,21 @@ test "a draft of hold short warns if the route won't join that taxiway, after ot
     ("1:21", "4sd", "Too long"),
   )
 
-  var player = Player.in_rush_hour()
+  var player = Player.in_scenario("Rush Hour")
   expect player.draft_at(time, keys).contains(said)
 }
 
 test "a draft of give way warns once the route won't join that taxiway" {
   (time, said) =
     each(("0:58", "It fits"), ("0:59", "Their route won't join Delta, from where they'll be."))
-  var player = Player.in_first_scenario()
+  var player = Player.in_scenario("First Light")
   expect player.draft_at(time, "1g2d").contains(said)
 }
 
 test "a hold is sent and read back even if the route won't join its taxiway" {
   (time, ends, status) =
     each(("1:19", "1:23", "holding short of Delta"), ("1:20", "1:24", "taxiing"))
-  var player = Player.in_rush_hour()
+  var player = Player.in_scenario("Rush Hour")
   expect my_calls_on(player.send(time, "4sd")) == ["{time} YOU Otter 8, hold short of Delta"]
   screen = player.step_to(ends)
   expect read_back_on(screen) == "hold short of Delta, Otter 8"
@@ -707,7 +707,7 @@ test "a hold is sent and read back even if the route won't join its taxiway" {
 }
 
 test "q does nothing in a draft, even under the help, and quits once the draft is canceled" {
-  var player = Player.in_first_scenario()
+  var player = Player.in_scenario("First Light")
   screen = player.draft_at("0:36", "2tqrc")
   expect not player.session.has_quit()
   expect draft_on(screen) == "Otter 8, taxi to Runway 9 via Charlie"
@@ -734,7 +734,7 @@ test "q quits on every other screen, with or without the help" {
 }
 
 test "q quits on a terminal that's too small, even with a draft begun" {
-  var player = Player.in_first_scenario()
+  var player = Player.in_scenario("First Light")
   _ = player.draft_at("0:36", each("2t", "2t?"))
   player.session.resize(each((79, 24), (80, 23), (1, 1)))
   _ = player.press("")
@@ -743,10 +743,9 @@ test "q quits on a terminal that's too small, even with a draft begun" {
 }
 
 test "at each stage of a draft, a key that isn't on offer does nothing, even under the help" {
-  var player = Player.in_first_scenario()
+  var player = Player.in_scenario("First Light")
   _ = player.draft_at("0:36", each("", "2", "2t", "2trc", "2s", "2g", "2g1", "2p"))
-  game = player.app.game else panic("no morning is open")
-  offered = game.choices().map(choice => "{choice.key}") + ["?"]
+  offered = player.game().choices().map(choice => "{choice.key}") + ["?"]
   var keys: List<Text> = [up, down, left, right, home, end, "\t"]
   for code in 32..127 { keys.push("{Char(u8(code))}") }
 
@@ -805,7 +804,7 @@ test "whatever was said before, a crew takes a similar call sign's route just wh
 }
 
 test "a screen of any size can be drawn, and a small one says so" (columns: u8, rows: u8) {
-  var player = Player.in_first_scenario()
+  var player = Player.in_scenario("First Light")
   player.session.resize((Int(columns), Int(rows)))
   _ = player.press("")
   player.session.resize((79, 24))
