@@ -7,7 +7,7 @@ import ./scenarios
 import ./screens { answer_on }
 import ./transcript
 import ./view
-import ./game
+import ./game { Game }
 
 pub const up = "\x1b[A"
 pub const down = "\x1b[B"
@@ -39,7 +39,7 @@ pub fn Player.in_morning(number: Int) -> Player {
   player
 }
 
-pub fn Player.game(self) -> read game.Game { @app.game else panic("no morning is open") }
+pub fn Player.game(self) -> read Game { @app.game else panic("no morning is open") }
 
 // Returns the text on the screen after these keys.
 pub fn Player.press(edit self, keys: Str) -> Text {
@@ -118,8 +118,7 @@ pub fn Player.follow_hints(edit self, delay: Int = 0) -> Text {
   (time, words) = answer_on(hints)
   expect hints.contains("The crew to call is {words.cut(',').0}.")
 
-  // This runs in all 999 mornings, so it sets the clock, where `step_to` would press a key a
-  // second.
+  // This runs in all 999 mornings, where `step_to` would press too many keys.
   if edit @app.game is some(game) { game.go_to(second_of(time) + delay) }
   expect @press(enter + enter + @keys_for(words)).contains("It fits")
   @press(enter + end)

@@ -8,7 +8,7 @@ import ./menu_view
 const min_columns = 80
 const min_rows = 24
 
-const help = """
+pub const help = """
   ↑ ↓ step a line, ← → a second, Home and End jump, and Space plays.
   1 to 5 follow a flight: • is where it was sent, and ━ where it went.
   Enter begins your one call. It and its readback must fit the gap.

@@ -1,15 +1,11 @@
 // These tests play the game by its keys, with no terminal.
 import ./comparison
 import ./draft
-import ./morning { Flight, Morning, Script }
-import ./phrases { CallSign }
 import ./player { Player, backspace, down, end, enter, escape, home, left, right, second_of, up }
-import ./radio
 import ./scenarios
 import ./screens {
-  answer_on, clock_on, desk_between, draft_on, findings_on, key_bar_on, my_calls_on,
-  numbered_row_of, ordered_on, read_back_on, selected_row, status_on, strip_on, strip_row,
-  transcript_height, transcript_on,
+  clock_on, desk_between, draft_on, key_bar_on, my_calls_on, numbered_row_of, ordered_on,
+  read_back_on, selected_row, status_on, strip_on, strip_row, transcript_height, transcript_on,
 }
 import ./transcript
 
@@ -295,226 +291,6 @@ test "a crew that has reached the runway doesn't answer, as the draft warns" {
   expect screen.contains("1:20        · · · quiet for 8 s")
 }
 
-test "hints come one at a time, and end with the answer" {
-  var player = Player.in_scenario("First Light")
-  first = player.press("h")
-  expect first.contains("word by word") and not first.contains("its route again")
-  expect not player.press(enter + "h").contains("At 0:36")
-  expect player.press(enter + "h").contains("At 0:36, say “Otter 8, taxi to Runway 9 via Charlie”.")
-  expect player.press(enter + "h").contains("At 0:36")
-}
-
-test "in every morning, a player who does just what the third hint says wins" {
-  scenario = scenarios.all[each(0..scenarios.all.size)]
-  var player = Player.in_scenario(scenario.title)
-  (time, words) = answer_on(player.read_all_hints())
-  expect second_of(time) == scenario.solution.start
-
-  _ = player.press(enter)
-  desk = player.draft_at(time, player.keys_for(words))
-  expect desk.contains("Your call, at {time}") and desk.contains("It fits")
-  expect player.press(enter + end).contains("Everyone got there")
-}
-
-test "the help fits the screen, and the clock waits for it" {
-  var player = Player.in_scenario("First Light")
-  screen = player.press(home + " ?")
-  expect help.lines().all(line => screen.contains(line))
-  expect clock_on(player.watch(8)) == "► 0:00"
-}
-
-test "the help says how long each kind of call takes" {
-  (keys, row, seconds) = each(
-    ("2tr", "taxi to", 8),
-    ("2g1d", "give way", 10),
-    ("2sd", "hold short", 8),
-    ("2p", "hold position", 6),
-    ("2c", "continue taxi", 6),
-  )
-
-  var player = Player.in_scenario("First Light")
-  expect player.draft_at("0:36", keys).contains("It fits: {seconds} s with the readback.")
-  expect help.lines().any(line => line.starts_with(row) and line.contains(" {seconds} s"))
-  if row == "taxi to" {
-    expect player.press("c").contains("It fits: 10 s") and help.contains("2 s a taxiway")
-  }
-}
-
-test "Esc cancels a draft before it leaves, and leaving isn't solving" {
-  var player = Player.in_scenario("First Light")
-  _ = player.draft_at("0:36", "")
-  expect player.press(escape).contains("quiet for 36 s")
-  expect player.press(enter + "2p" + enter + end + enter).contains("That didn't do it")
-  expect not player.press(escape).contains("✓") and player.app.game is none
-}
-
-test "a morning that was won keeps its check mark, though a later try fails" {
-  var player = Player.in_scenario("First Light")
-  _ = player.send("0:36", "2trc")
-  expect player.press(end).contains("Everyone got there")
-
-  // She takes the call back, or leaves and opens the morning again.
-  _ = player.press(each("r", escape + up + enter + up))
-  expect player.press(enter + "2p" + enter + end).contains("That didn't do it")
-  menu = player.press(escape)
-  expect menu.contains("✓ First Light") and menu.count("✓") == 1
-}
-
-test "the whole game can be won from the keyboard" {
-  var player = Player.new()
-  for (time, keys) in [
-    ("0:36", "2trc"),
-    ("0:35", "2g1d"),
-    ("0:46", "2p"),
-    ("0:41", "1t2c"),
-    ("1:38", "1tcf"),
-    ("1:17", "4g3d"),
-  ] {
-    _ = player.press(enter)
-    _ = player.send(time, keys)
-    screen = player.press(end)
-    expect screen.contains("Everyone got there") and not screen.contains("…")
-    _ = player.press(enter)
-  }
-
-  menu = player.press("")
-  expect menu.contains("Every morning is mended.") and selected_row(menu).starts_with("Morning 1 ")
-}
-
-test "digits and Backspace change the numbered row, and only while it's selected" {
-  var player = Player.new()
-  expect selected_row(player.press("")) == "First Light 2 aircraft"
-  for (keys, row) in [
-    (down.repeat(6), "Morning 1 3 aircraft"),
-    ("0", "Morning 1 3 aircraft"),
-    ("4175", "Morning 417 4 aircraft"),
-    (backspace, "Morning 41 3 aircraft"),
-    (backspace + backspace + enter, "Morning"),
-    (backspace + "0", "Morning"),
-    ("600", "Morning 600 5 aircraft"),
-    (up + down + "9", "Morning 9 3 aircraft"),
-    (down + "8", "Morning 98 3 aircraft"),
-    (up + "12" + backspace + down, "Morning 98 3 aircraft"),
-    (backspace + "7", "Morning 97 3 aircraft"),
-    (up + down + backspace + "0", "Morning 90 3 aircraft"),
-  ] {
-    expect selected_row(player.press(keys)) == numbered_row_of(row)
-  }
-
-  before = player.press(up)
-  expect player.press("45" + backspace) == before
-}
-
-test "the numbered row takes a typed number, and not a pasted one" {
-  var player = Player.new()
-  menu = player.press(down.repeat(6))
-  expect player.press("\x1b[200~417\x1b[201~") == menu
-  expect selected_row(player.press("417")) == numbered_row_of("Morning 417 4 aircraft")
-}
-
-test "a numbered morning opens at its standoff, with as many flights as the menu says" {
-  (number, count) = each((1, 3), (299, 3), (300, 4), (599, 4), (600, 5), (999, 5))
-  var player = Player.new()
-  menu = player.press("{down.repeat(6)}{number}")
-  expect selected_row(menu) == numbered_row_of("Morning {number} {count} aircraft")
-
-  screen = player.press(enter)
-  expect screen.starts_with(" Marrow Fen Airport: Morning {number} ")
-  expect clock_on(screen) <= "3:00"
-  expect screen.lines()[1..11].count(row => row.contains(" for ") and not row.contains("waiting"))
-    == count
-  expect screen.count("facing") == 2
-  last = transcript_on(screen).last() else panic("there's no transcript")
-  expect last.starts_with("►") and last.contains("we're nose to nose with")
-}
-
-test "in all 999 mornings, typing the third hint wins, and the hints and findings are shown whole" {
-  set_time_limit(5m)
-  first = 1 + 37 * each(0..27)
-  for number in first..first + 37 {
-    var player = Player.in_morning(number)
-    expect findings_on(player.follow_hints()) == player.game().scenario.findings
-  }
-}
-
-test "Morning 417's hints point to a spoiled order, and its call wins up to 2 s late" {
-  var player = Player.in_morning(417)
-  expect player.press("h").contains("The order that went wrong is at 1:47.")
-  _ = player.press(enter)
-  expect transcript_on(player.step_to("1:47")).last_items(3) == [
-    "► 1:47 TOWER  Petrel 6, taxi to Gate 1 via Bravo, [Charlie], Alpha",
-    "  1:52 truck  ▒▒▒▒",
-    "  1:54 pilot  taxi to Gate 1 via Bravo, Alpha, Petrel 6",
-  ]
-
-  expect findings_on(player.follow_hints(each(0..3)))
-    == "In the order at 1:47, a truck talked over the tower, and Petrel 6 lost “Charlie”."
-}
-
-test "Morning 600's findings name the cause and the harmless mix-up" {
-  var player = Player.in_morning(600)
-  expect findings_on(player.follow_hints())
-    == [
-      "In the order at 0:21, Puffin 7 was waiting for a route, and took the one for “Heron 7”.",
-      "That was the cause. The other mix-up was harmless.",
-      "In the order at 1:40, Petrel 10's receiver faded, and its crew lost “via Bravo”.",
-    ].join(" ")
-}
-
-test "Morning 449 keeps its flights, its standoff and its third hint" {
-  var player = Player.in_morning(449)
-  screen = player.press("")
-  expect ["Otter 3", "Badger 3", "Petrel 85", "Puffin 29"].all(name => screen.contains(name))
-  expect transcript_on(screen).last() == "► 1:56 pilot  Otter 3, we're nose to nose with Puffin 29!"
-  expect player.read_all_hints().contains("At 0:31, say “Otter 3, hold position”.")
-  _ = player.press(enter)
-  expect player.follow_hints().contains("Everyone got there")
-}
-
-test "a morning is the same whether I start in it, or come to it after others" {
-  var started = Player.new(App.in_morning(417))
-  var came = Player.in_scenario("First Light")
-  came.win()
-  _ = came.press(enter + down.repeat(5) + "5" + enter + escape + "417" + enter)
-
-  expect started.press("").contains("Marrow Fen Airport: Morning 417")
-  expect started.press("") == came.press("")
-  expect started.read_all_hints() == came.read_all_hints()
-  expect started.press(enter + home) == came.press(enter + home)
-  for _ in 0..25 { expect started.press(down) == came.press(down) }
-  expect selected_row(started.press(escape)) == numbered_row_of("Morning 417 4 aircraft")
-}
-
-test "a win moves the number on, and only that number has a check mark" {
-  var player = Player.in_morning(417)
-  player.win()
-  menu = player.press(enter)
-  expect selected_row(menu) == numbered_row_of("Morning 418 4 aircraft") and not menu.contains("✓")
-  expect selected_row(player.press(enter + escape)) == numbered_row_of("Morning 418 4 aircraft")
-  expect selected_row(player.press("417")) == numbered_row_of("✓ Morning 417 4 aircraft")
-  expect selected_row(player.press(enter + escape)) == numbered_row_of("✓ Morning 417 4 aircraft")
-
-  _ = player.press("999" + enter)
-  player.win()
-  expect selected_row(player.press(escape)) == numbered_row_of("✓ Morning 999 5 aircraft")
-}
-
-test "numbered mornings don't count toward the closing line" {
-  var player = Player.new()
-  _ = player.press(down)
-  for _ in 0..6 {
-    _ = player.press(enter)
-    player.win()
-    _ = player.press(enter)
-  }
-
-  menu = player.press("1")
-  expect menu.count("✓") == 6 and not menu.contains("Every morning is mended")
-  _ = player.press(up.repeat(6) + enter)
-  player.win()
-  expect player.press(enter).contains("Every morning is mended")
-}
-
 test "a nudge at the verdict shows the new one at once, and a win that it finds counts" {
   var player = Player.in_scenario("First Light")
   _ = player.send("1:00", "1g2d")
@@ -537,7 +313,8 @@ test "a nudge at the verdict shows the new one at once, and a win that it finds 
 test "a nudge before the verdict plays on from the call's new second, even after a pause" {
   var player = Player.in_scenario("First Light")
   _ = player.send("0:40", "2trc")
-  expect clock_on(player.press(" " + right.repeat(15))) == "0:55"
+  _ = player.press(" ")
+  expect clock_on(player.step_to("0:55")) == "0:55"
   moved = player.press("]")
   expect my_calls_on(moved) == ["0:41 YOU Otter 8, taxi to Runway 9 via Charlie"]
   expect clock_on(moved) == "► 0:41" and clock_on(player.watch(3)) == "► 0:44"
@@ -613,12 +390,6 @@ test "the replay's key bar is whole, and says which way there's room to nudge" {
   var player = Player.in_scenario("First Light")
   _ = player.send(time, keys)
   expect key_bar_on(player.press(then)) == "{start}  Space play  ↑↓←→ step  Esc menu  q quit"
-}
-
-test "the help tells of the nudge keys" {
-  var player = Player.in_scenario("First Light")
-  _ = player.send("0:45", "2trc")
-  expect player.press(end + "?").contains("[ and ] move it a second earlier or later")
 }
 
 test "in Morning 801, a crew that's holding position keeps still with another at its side" {
@@ -754,53 +525,6 @@ test "at each stage of a draft, a key that isn't on offer does nothing, even und
     expect player.press(key) == screen
     expect not player.session.has_quit()
   }
-}
-
-// The help's sentence about similar call signs, however it's wrapped.
-fn similar_call_sign_rule() -> Text {
-  sentences = help.words().list().join(" ").split_text(". ").map(sentence => "{sentence}")
-  sentences.first_where(sentence => sentence.contains("similar call sign"))
-    else panic("the help has no such rule")
-}
-
-test "the help says why Morning 23's Badger 9 ignores a similar call sign's route" {
-  var player = Player.in_morning(23)
-  screen = player.step_to("0:04")
-  expect screen.contains("► 0:04 TOWER  Otter 9, taxi to")
-  expect status_on(screen, "Badger 9") == "waiting for a route"
-  expect status_on(player.press(down), "Badger 9") == "waiting for a route"
-
-  shown = player.press("?")
-  expect help.lines().all(line => shown.contains(line)) and shown.contains("Enter close")
-  expect similar_call_sign_rule().contains("has asked to taxi")
-}
-
-test "whatever was said before, a crew takes a similar call sign's route just when the help says" {
-  (own, twin) = (CallSign { airline: :badger, number: 9 }, CallSign { airline: :otter, number: 9 })
-  var calls = List<radio.Transmission>()
-  for start in [0, 10, 20] {
-    calls.push(
-      each(
-        scenarios.request(start, own, "Gate 1"),
-        scenarios.stand_by(start, own),
-        radio.order(start, own, [:hold(:position)]),
-        radio.order(start, own, [:taxi_to(:cargo)]),
-      )
-    )
-  }
-
-  conditions = [
-    ("has asked to taxi", calls.any(call => call.phrases.has(:request_taxi))),
-    ("has no route yet", not calls.any(call => call.phrases.has(:instruction(:taxi_to(:cargo))))),
-  ]
-  played = Morning.new(Script {
-    flights: [Flight { call_sign: own, from: :gate_1, to: :cargo }],
-    calls: calls + [radio.order(30, twin, [:taxi_to(:runway)])],
-  })
-
-  has_taken_it = played.moments[played.last_second()].aircraft[0].crew.plan.destination == :runway
-  rule = similar_call_sign_rule()
-  expect has_taken_it == conditions.all(((words, is_met)) => is_met or not rule.contains(words))
 }
 
 test "a screen of any size can be drawn, and a small one says so" (columns: u8, rows: u8) {
