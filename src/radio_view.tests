@@ -1,4 +1,6 @@
+import ./player { Player, down, right, up }
 import ./scenarios { Scenario }
+import ./screens { clock_on, strip_on, transcript_on }
 
 // The replay of the call that these keys spell, at the second of the scenario's solution.
 fn replay_of(scenario: Scenario, keys: Str) -> Game {
@@ -79,6 +81,45 @@ test "a replay's radio looks the same, whatever is still to come" {
   }
 }
 
+test "a replay lists a quiet only once the call that ends it has begun" {
+  var player = Player.in_scenario("First Light")
+  _ = player.send("0:36", "2c")
+  _ = player.step_to("0:41")
+  for second in 42..=71 {
+    screen = player.press(right)
+    expect clock_on(screen) == transcript.clock(second)
+    expect transcript_on(screen).last() == "► 0:39 pilot  continue taxi, Otter 8"
+    expect not screen.contains("quiet")
+  }
+
+  expect transcript_on(player.press(right)).last_items(2) == [
+    "  0:42        · · · quiet for 30 s · · ·",
+    "► 1:12 pilot  Heron 421, we're nose to nose with Otter 8!",
+  ]
+}
+
+test "a replay shows nothing of a call in the second before it begins" {
+  var player = Player.in_scenario("First Light")
+  _ = player.send("0:36", "2c")
+  screen = player.step_to("1:11")
+  expect clock_on(screen) == "1:11"
+  expect not transcript_on(screen).any(row => row.contains("nose to nose"))
+  expect strip_on(screen).ends_with("┃")
+}
+
+test "a replay that loses has scrolled as far as one that wins, and neither lists a quiet" {
+  screens = ["2c", "2trc"].map(keys => {
+    var player = Player.in_scenario("First Light")
+    _ = player.send("0:36", keys)
+    player.step_to("0:55")
+  })
+
+  expect screens.all(screen => clock_on(screen) == "0:55")
+  columns = screens.map(screen => strip_on(screen).char_list().find('┃'))
+  expect columns[0] is not none and columns[0] == columns[1]
+  expect screens.all(screen => not screen.contains("quiet"))
+}
+
 test "in a replay, the arrows stop at every transmission and nowhere else" {
   scenario = scenarios.all[each(0..scenarios.all.size)]
   var game = replay_of(scenario, each_short_call(scenario))
@@ -92,4 +133,15 @@ test "in a replay, the arrows stop at every transmission and nowhere else" {
     game.go_to_previous_line()
     expect game.now == (starts.filter(start => start < now).max() else now)
   }
+}
+
+test "the arrows skip a replay's quiets, and stop on the recording's" {
+  var player = Player.in_scenario("First Light")
+  _ = player.send("0:36", "2c")
+  expect player.press(down).contains("► 0:39 pilot")
+  expect player.press(down).contains("► 1:12 pilot")
+  expect clock_on(player.press(up)) == "0:39"
+
+  expect player.press("r" + up + down).contains("► 0:36        · · · quiet for 36 s")
+  expect player.press(down + up).contains("► 0:36        · · · quiet for 36 s")
 }

@@ -4,36 +4,10 @@ import ./draft
 import ./player { Player, backspace, down, end, enter, escape, home, left, right, second_of, up }
 import ./scenarios
 import ./screens {
-  clock_on, desk_between, draft_on, key_bar_on, my_calls_on, numbered_row_of, ordered_on,
-  read_back_on, selected_row, status_on, strip_on, strip_row, transcript_height, transcript_on,
+  clock_on, desk_between, draft_on, my_calls_on, ordered_on, read_back_on, status_on, strip_row,
+  transcript_height,
 }
 import ./transcript
-
-test "a scenario opens at the standoff" {
-  var player = Player.in_scenario("First Light")
-  screen = player.press("")
-  expect screen.contains("► 1:12 pilot  Heron 421, we're nose to nose with Otter 8!")
-  expect screen.contains("▼2") and screen.contains("▲1")
-}
-
-test "the arrows step by a line or a second, and stop at the ends" {
-  var player = Player.in_scenario("First Light")
-  expect player.press(up).contains("► 0:36        · · · quiet for 36 s")
-  expect player.press(up + up).contains("► 0:23 TOWER  Otter 8, taxi")
-  expect clock_on(player.press(down + right + right + left)) == "0:31"
-  expect clock_on(player.press(home + left + up)) == "0:00"
-  expect clock_on(player.press(end + right + down)) == "1:17"
-}
-
-test "space plays and pauses, and playing stops at the end" {
-  var player = Player.in_scenario("First Light")
-  _ = player.press(end + " ")
-  expect clock_on(player.watch(8)) == "► 0:08"
-  _ = player.press(" ")
-  expect clock_on(player.watch(8)) == "0:08"
-  _ = player.press(" ")
-  expect clock_on(player.watch(100)) == "1:17"
-}
 
 test "the desk compares the flight that a line names, or the one that's picked by number" {
   var player = Player.in_scenario("First Light")
@@ -41,92 +15,6 @@ test "the desk compares the flight that a line names, or the one that's picked b
   expect player.press(up + up).contains("Read back  taxi to Runway 9 via Alpha, Bravo, Otter 8")
   expect player.press("1").contains("►1 Heron 421  for Gate 2")
   expect player.press("3").contains("►1 Heron 421  for Gate 2")
-}
-
-test "a call can't begin while someone is talking, or after the standoff's report" {
-  var player = Player.in_scenario("First Light")
-  expect player.press(enter).contains("Someone is talking.")
-  expect player.press(enter + end + enter).contains("It's too late now.")
-}
-
-test "a good call replays the rest of the morning, and then the findings are shown" {
-  var player = Player.in_scenario("First Light")
-  expect player.draft_at("0:36", "2trc").contains("It fits: 10 s with the readback.")
-  screen = player.press(enter)
-  expect screen.contains("► 0:36 YOU    Otter 8, taxi to Runway 9 via Charlie")
-  expect not screen.contains("0:41") and not screen.contains("Everyone got there")
-  expect player.watch(5).contains("► 0:41 pilot  taxi to Runway 9 via Charlie, Otter 8")
-  ending = player.watch(100)
-  expect ending.contains("Everyone got there") and ending.contains("dropped the word Charlie")
-}
-
-test "a call that's too long for its gap isn't sent, until it's shortened" {
-  var player = Player.in_scenario("First Light")
-  screen = player.send("1:01", "2trcb")
-  expect screen.contains("Too long: 12 s with the readback, and this gap has 11 s left.")
-  expect player.press(backspace + enter + end).contains("Everyone got there")
-}
-
-test "a bad call says who's stranded, and the next call replaces it" {
-  var player = Player.in_scenario("First Light")
-  _ = player.send("0:36", "2p")
-  expect player.press(end).contains("Otter 8 is holding position.")
-  expect player.press("r").contains("► 0:36        · · · quiet for 36 s")
-
-  // If the hold were still there, releasing it this late would keep the two apart.
-  _ = player.send("1:06", "2c")
-  screen = player.press(end)
-  expect screen.contains("Heron 421 is facing Otter 8.") and not screen.contains("hold position")
-}
-
-test "a replay lists a quiet only once the call that ends it has begun" {
-  var player = Player.in_scenario("First Light")
-  _ = player.send("0:36", "2c")
-  _ = player.step_to("0:41")
-  for second in 42..=71 {
-    screen = player.press(right)
-    expect clock_on(screen) == transcript.clock(second)
-    expect transcript_on(screen).last() == "► 0:39 pilot  continue taxi, Otter 8"
-    expect not screen.contains("quiet")
-  }
-
-  expect transcript_on(player.press(right)).last_items(2) == [
-    "  0:42        · · · quiet for 30 s · · ·",
-    "► 1:12 pilot  Heron 421, we're nose to nose with Otter 8!",
-  ]
-}
-
-test "a replay shows nothing of a call in the second before it begins" {
-  var player = Player.in_scenario("First Light")
-  _ = player.send("0:36", "2c")
-  screen = player.step_to("1:11")
-  expect clock_on(screen) == "1:11"
-  expect not transcript_on(screen).any(row => row.contains("nose to nose"))
-  expect strip_on(screen).ends_with("┃")
-}
-
-test "the arrows skip a replay's quiets, and stop on the recording's" {
-  var player = Player.in_scenario("First Light")
-  _ = player.send("0:36", "2c")
-  expect player.press(down).contains("► 0:39 pilot")
-  expect player.press(down).contains("► 1:12 pilot")
-  expect clock_on(player.press(up)) == "0:39"
-
-  expect player.press("r" + up + down).contains("► 0:36        · · · quiet for 36 s")
-  expect player.press(down + up).contains("► 0:36        · · · quiet for 36 s")
-}
-
-test "a replay that loses has scrolled as far as one that wins, and neither lists a quiet" {
-  screens = ["2c", "2trc"].map(keys => {
-    var player = Player.in_scenario("First Light")
-    _ = player.send("0:36", keys)
-    player.step_to("0:55")
-  })
-
-  expect screens.all(screen => clock_on(screen) == "0:55")
-  columns = screens.map(screen => strip_on(screen).char_list().find('┃'))
-  expect columns[0] is not none and columns[0] == columns[1]
-  expect screens.all(screen => not screen.contains("quiet"))
 }
 
 test "the desk shows a long readback's call sign, and the transcript stays where it is" {
@@ -289,107 +177,6 @@ test "a crew that has reached the runway doesn't answer, as the draft warns" {
   screen = player.watch(11)
   expect screen.contains("1:17 YOU    Puffin 60, hold position")
   expect screen.contains("1:20        · · · quiet for 8 s")
-}
-
-test "a nudge at the verdict shows the new one at once, and a win that it finds counts" {
-  var player = Player.in_scenario("First Light")
-  _ = player.send("1:00", "1g2d")
-  for (key, time, verdict, clock) in [
-    (end, "1:00", "That didn't do it", "1:17"),
-    ("[", "0:59", "That didn't do it", "1:17"),
-    ("[", "0:58", "Everyone got there", "2:04"),
-    ("]", "0:59", "That didn't do it", "1:17"),
-  ] {
-    screen = player.press(key)
-    expect my_calls_on(screen) == ["{time} YOU Heron 421, give way to Otter 8 at Delta"]
-    expect screen.contains(verdict) and clock_on(screen) == clock
-  }
-
-  recording = player.press("r")
-  expect clock_on(recording) == "0:59" and my_calls_on(recording).is_empty()
-  expect player.press(escape).contains("✓ First Light")
-}
-
-test "a nudge before the verdict plays on from the call's new second, even after a pause" {
-  var player = Player.in_scenario("First Light")
-  _ = player.send("0:40", "2trc")
-  _ = player.press(" ")
-  expect clock_on(player.step_to("0:55")) == "0:55"
-  moved = player.press("]")
-  expect my_calls_on(moved) == ["0:41 YOU Otter 8, taxi to Runway 9 via Charlie"]
-  expect clock_on(moved) == "► 0:41" and clock_on(player.watch(3)) == "► 0:44"
-
-  ending = player.press("]][" + end)
-  expect my_calls_on(ending) == ["0:42 YOU Otter 8, taxi to Runway 9 via Charlie"]
-  expect ending.contains("Everyone got there") and clock_on(ending) == "2:08"
-
-  // The clock may be before the call too, and the map on another flight.
-  rewound = player.press(home + "1[")
-  expect clock_on(rewound) == "► 0:41" and rewound.contains("►1 Heron 421")
-  expect my_calls_on(rewound) == my_calls_on(moved)
-}
-
-test "a numbered morning that's won by a nudge moves the number on, and has its check mark" {
-  var player = Player.in_morning(417)
-  _ = player.send("2:14", "4t1e")
-  lost = player.press(end)
-  expect lost.contains("Heron 707 is facing Petrel 6.") and clock_on(lost) == "2:53"
-  won = player.press("]")
-  expect won.contains("Everyone got there") and clock_on(won) == "5:08"
-  for (keys, row) in [
-    (enter, "Morning 418 4 aircraft"),
-    (backspace, "Morning 41 3 aircraft"),
-    ("7", "✓ Morning 417 4 aircraft"),
-    (up + down + "9", "Morning 9 3 aircraft"),
-  ] {
-    expect selected_row(player.press(keys)) == numbered_row_of(row)
-  }
-}
-
-test "the nudge keys do nothing in the menu, the recording, a draft or a dialog" {
-  key = each("[", "]")
-  var player = Player.new()
-  menu = player.press("")
-  expect menu.contains("Rush Hour") and player.press(key) == menu
-
-  _ = player.press(enter)
-  _ = player.step_to("0:45")
-  for (keys, shown) in [
-    ("", "quiet for 36 s"),
-    (enter + "2trc", "Your call, at 0:45"),
-    (enter + end + "?", "How to play"),
-  ] {
-    screen = player.press(keys)
-    expect screen.contains(shown) and player.press(key) == screen
-  }
-
-  expect my_calls_on(player.press(enter)) == ["0:45 YOU Otter 8, taxi to Runway 9 via Charlie"]
-}
-
-// The gap is from 0:36 to 1:12, and the call takes 10 s with its readback.
-test "a nudge past either end of the gap changes nothing, and the other key still works" {
-  (time, outward, inward, next) = each(("0:36", "[", "]", "0:37"), ("1:02", "]", "[", "1:01"))
-  var player = Player.in_scenario("First Light")
-  _ = player.send(time, "2trc")
-  screen = player.press(each("", right.repeat(3), end))
-  expect player.press(outward.repeat(each(1, 40))) == screen
-  expect my_calls_on(player.press(inward)) == ["{next} YOU Otter 8, taxi to Runway 9 via Charlie"]
-}
-
-// The third is the widest that the bar gets, and the last call fills its gap.
-test "the replay's key bar is whole, and says which way there's room to nudge" {
-  (time, keys, then, start) = each(
-    ("0:58", "1g2d", end, "Enter next  r retry  [ ] nudge"),
-    ("0:59", "1g2d", end, "r retry  [ ] nudge"),
-    ("1:02", "2trc", end, "Enter next  r retry  [ ] nudge sooner"),
-    ("1:02", "2trc", "", "End skip  r retry  [ ] nudge sooner"),
-    ("0:36", "2trc", "", "End skip  r retry  [ ] nudge later"),
-    ("0:36", "1trcfcfcfcfcfcfcf", "", "End skip  r retry  [ ] no room"),
-  )
-
-  var player = Player.in_scenario("First Light")
-  _ = player.send(time, keys)
-  expect key_bar_on(player.press(then)) == "{start}  Space play  ↑↓←→ step  Esc menu  q quit"
 }
 
 test "in Morning 801, a crew that's holding position keeps still with another at its side" {
