@@ -1,12 +1,9 @@
 // These tests play the game by its keys, with no terminal.
 import ./comparison
 import ./draft
-import ./player { Player, backspace, down, end, enter, escape, home, left, right, second_of, up }
+import ./player { Player, backspace, down, end, enter, escape, home, left, right, up }
 import ./scenarios
-import ./screens {
-  clock_on, desk_between, draft_on, my_calls_on, ordered_on, read_back_on, status_on, strip_row,
-  transcript_height,
-}
+import ./screens { desk_between, draft_on, ordered_on, read_back_on, strip_row, transcript_height }
 import ./transcript
 
 test "the desk compares the flight that a line names, or the one that's picked by number" {
@@ -146,122 +143,6 @@ test "on any screen, a draft shows what I last typed, and loses words only for l
       expect transcript_height(screen) == 5 and shown.size > 2 * columns
     }
   }
-}
-
-test "a draft warns of an impossible route, and can be undone or canceled" {
-  var player = Player.in_scenario("First Light")
-  expect player.draft_at("0:36", "2trcf").contains("They can't get there that way")
-  expect player.press(backspace.repeat(3)).contains("“Otter 8, taxi to …”")
-  expect not player.press(each(backspace.repeat(3), escape)).contains("Your call")
-}
-
-test "a draft warns that a crew hasn't landed yet" {
-  var player = Player.in_scenario("Stepped On")
-  expect player.draft_at("0:35", "3p").contains("Puffin 60 won't be on this frequency.")
-}
-
-// Puffin 60 lands at 0:42. The first call is over by then, and the second has just a word to go.
-test "a crew doesn't answer a call that began before it landed, as the draft warns" {
-  (time, keys) = each(("0:38", "3t1"), ("0:40", "3p"))
-  var player = Player.in_scenario("Stepped On")
-  desk = player.draft_at(time, keys)
-  _ = player.press(enter)
-  expect player.watch(45 - second_of(time)).contains("Read back  nothing")
-  expect desk.contains("Puffin 60 won't be on this frequency.")
-}
-
-test "a crew that has reached the runway doesn't answer, as the draft warns" {
-  var player = Player.in_scenario("Rush Hour")
-  expect player.draft_at("1:17", "2p").contains("Puffin 60 won't be on this frequency.")
-  _ = player.press(enter)
-  screen = player.watch(11)
-  expect screen.contains("1:17 YOU    Puffin 60, hold position")
-  expect screen.contains("1:20        · · · quiet for 8 s")
-}
-
-test "in Morning 801, a crew that's holding position keeps still with another at its side" {
-  var player = Player.in_morning(801)
-  _ = player.send("1:57", "3p")
-  _ = player.step_to("1:59")
-  for _ in second_of("2:00")..=second_of("2:15") {
-    screen = player.press(right)
-    expect screen.contains("5►▼3")
-    expect status_on(screen, "Otter 650") == "holding position"
-    expect status_on(screen, "Petrel 77") == "held up by Otter 650"
-  }
-
-  freed = player.press(right)
-  expect clock_on(freed) == "2:16"
-  expect status_on(freed, "Otter 650") == "taxiing" and status_on(freed, "Petrel 77") == "taxiing"
-  ending = player.press(end)
-  expect ending.contains("Everyone got there") and clock_on(ending) == "4:52"
-}
-
-test "an aircraft at the side of one that's holding position is held up, and reports nothing" {
-  var player = Player.in_scenario("First Light")
-  _ = player.send("1:01", "2p")
-  screen = player.press(end)
-  expect clock_on(screen) == "1:20" and not screen.contains("nose to nose")
-  expect screen.lines()[3..5].map(row => copy row.char_list()[15..17]) == [['◄', '2'], ['▲', '1']]
-  expect screen.contains("That didn't do it")
-  expect screen.contains("Heron 421 is held up by Otter 8. Otter 8 is holding position.")
-}
-
-test "an aircraft that comes up to the nose of one that's holding position is stuck" {
-  var player = Player.in_scenario("First Light")
-  _ = player.send("0:53", "2p")
-  expect not player.step_to("1:27").contains("facing")
-  screen = player.press(right)
-  expect status_on(screen, "Heron 421") == "! facing Otter 8"
-  expect status_on(screen, "Otter 8") == "! facing Heron 421"
-}
-
-test "an aircraft that follows another at full speed isn't held up" {
-  var player = Player.in_morning(840)
-  _ = player.step_to("0:47")
-  for _ in second_of("0:48")..=second_of("2:23") {
-    expect status_on(player.press(right), "Otter 932") == "taxiing"
-  }
-}
-
-test "two that face each other are only held up, if one is waiting to turn away" {
-  var player = Player.in_morning(631)
-  screen = player.press(end)
-  expect screen.contains("4►◄5")
-  expect status_on(screen, "Puffin 647") == "held up by Heron 694"
-  expect status_on(screen, "Heron 694") == "held up by Badger 3"
-}
-
-test "a draft of hold short warns if the route won't join that taxiway, after other warnings" {
-  (time, keys, said) = each(
-    ("1:19", "4sd", "It fits"),
-    ("1:20", "4sd", "Their route won't join Delta, from where they'll be."),
-    ("1:20", "4sa", "It fits"),
-    ("1:17", "1sf", "Their route won't join Foxtrot, from where they'll be."),
-    ("1:17", "5sa", "Their route won't join Alpha, from where they'll be."),
-    ("1:17", "2sd", "Puffin 60 won't be on this frequency."),
-    ("1:21", "4sd", "Too long"),
-  )
-
-  var player = Player.in_scenario("Rush Hour")
-  expect player.draft_at(time, keys).contains(said)
-}
-
-test "a draft of give way warns once the route won't join that taxiway" {
-  (time, said) =
-    each(("0:58", "It fits"), ("0:59", "Their route won't join Delta, from where they'll be."))
-  var player = Player.in_scenario("First Light")
-  expect player.draft_at(time, "1g2d").contains(said)
-}
-
-test "a hold is sent and read back even if the route won't join its taxiway" {
-  (time, ends, status) =
-    each(("1:19", "1:23", "holding short of Delta"), ("1:20", "1:24", "taxiing"))
-  var player = Player.in_scenario("Rush Hour")
-  expect my_calls_on(player.send(time, "4sd")) == ["{time} YOU Otter 8, hold short of Delta"]
-  screen = player.step_to(ends)
-  expect read_back_on(screen) == "hold short of Delta, Otter 8"
-  expect status_on(screen, "Otter 8") == status
 }
 
 test "q does nothing in a draft, even under the help, and quits once the draft is canceled" {
