@@ -1,6 +1,6 @@
 // Stepping through the recording, and then making a call.
 import ./player { Player, backspace, down, end, enter, home, left, right, up }
-import ./screens { clock_on }
+import ./screens { clock_on, key_bar_on }
 
 test "a scenario opens at the standoff" {
   var player = Player.in_scenario("First Light")
@@ -62,4 +62,16 @@ test "a bad call says who's stranded, and the next call replaces it" {
   _ = player.send("1:06", "2c")
   screen = player.press(end)
   expect screen.contains("Heron 421 is facing Otter 8.") and not screen.contains("hold position")
+}
+
+test "at a verdict, Space plays the replay from its start, and r goes back to the recording" {
+  var player = Player.in_scenario("First Light")
+  _ = player.send("0:36", "2trcf")
+  expect player.press(end).contains("That didn't do it")
+  replay = player.press(" ")
+  expect clock_on(replay) == "► 0:00" and key_bar_on(replay).contains("r retry")
+
+  recording = player.press("r")
+  expect clock_on(recording) == "0:36" and recording.contains("► 0:36        · · · quiet for 36 s")
+  expect player.watch(8) == recording
 }

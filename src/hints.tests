@@ -1,7 +1,12 @@
 // The hints, and the findings that a player gets by following them.
-import ./player { Player, end, enter, second_of, up }
+import ./player { Player, end, enter, escape, second_of, up }
 import ./scenarios
-import ./screens { answer_on, findings_on, transcript_on }
+import ./screens { answer_on, findings_on, selected_row, transcript_on }
+
+// Whether each of First Light's three hints is showing.
+fn first_light_hints_on(screen: Str) -> List<Bool> {
+  ["word by word", "its route again", "At 0:36"].map(words => screen.contains(words))
+}
 
 test "hints come one at a time, and end with the answer" {
   var player = Player.in_scenario("First Light")
@@ -10,6 +15,19 @@ test "hints come one at a time, and end with the answer" {
   expect not player.press(enter + "h").contains("At 0:36")
   expect player.press(enter + "h").contains("At 0:36, say “Otter 8, taxi to Runway 9 via Charlie”.")
   expect player.press(enter + "h").contains("At 0:36")
+}
+
+test "h works only in the recording, and the hints start again when the morning is opened again" {
+  var player = Player.in_scenario("First Light")
+  expect first_light_hints_on(player.press("h")) == [true, false, false]
+  _ = player.press(enter)
+  _ = player.send("0:36", "2p")
+  verdict = player.press(end)
+  expect player.press("h") == verdict
+  expect first_light_hints_on(player.press("rh")) == [true, true, false]
+
+  expect selected_row(player.press(enter + escape)) == "First Light 2 aircraft"
+  expect first_light_hints_on(player.press(enter + "h")) == [true, false, false]
 }
 
 test "in every morning, a player who does just what the third hint says wins" {

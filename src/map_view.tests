@@ -1,8 +1,10 @@
 import ./correction { Correction }
 import ./morning { Flight, Script }
 import ./phrases { CallSign }
+import ./player { Player, backspace }
 import ./radio
 import ./scenarios
+import ./screens { dots_on, draft_on }
 
 fn picture_of(morning: Morning, now: Size, followed: Size = 0, sent_along: [Cell] = []) -> Text {
   var frame = Frame.new((columns, rows))
@@ -12,6 +14,19 @@ fn picture_of(morning: Morning, now: Size, followed: Size = 0, sent_along: [Cell
 
 fn picture(scenario: Size, now: Size, followed: Size, sent_along: [Cell] = []) -> Text {
   picture_of(Morning.new(scenarios.all[scenario].script), now, followed, sent_along)
+}
+
+// The numbers of the flights that are drawn on the runway, from west to east.
+fn on_runway(morning: Morning, now: Size) -> List<Int> {
+  row = picture_of(morning, now).lines()[runway_row]
+  row.char_list().filter_map(mark => mark.to_digit(10)).map(digit => Int(digit))
+}
+
+fn otter(number: Size) -> CallSign { CallSign { airline: :otter, number } }
+
+// How many of a taxiway's three cells between Alpha and Bravo have a dot.
+fn dots_along(taxiway: Taxiway, screen: Str) -> Size {
+  dots_on(screen).count(dot => taxiway.has(dot) and dot != taxiway.from and dot != taxiway.to)
 }
 
 test "the map shows where a flight was sent, where it went, and who it met" {
@@ -28,6 +43,18 @@ test "the map shows where a flight was sent, where it went, and who it met" {
     " ════•═══════════════════╧═══════════════╧═══════",
     " Runway 9            Mid exit        East exit",
   ]
+}
+
+test "the map follows the flight that I'm calling, and dots the route that I've drafted so far" {
+  var player = Player.in_scenario("First Light")
+  _ = player.press(each("1", "2"))
+  screen = player.draft_at("0:36", "1t2c")
+  expect screen.contains("►1 Heron 421")
+  expect dots_along(:charlie, screen) == 3 and dots_along(:delta, screen) == 0
+
+  undone = player.press(backspace)
+  expect draft_on(undone) == "Heron 421, taxi to Gate 2"
+  expect dots_along(:charlie, undone) == 0 and dots_along(:delta, undone) == 3
 }
 
 test "an aircraft rolls along the runway as it lands or takes off, and is out of sight otherwise" {
@@ -47,14 +74,6 @@ test "a landing aircraft isn't drawn on top of one that's taking off" {
   replayed = correction.replay(Morning.new(script), call)
   expect picture_of(replayed, each(64..=74)).lines()[runway_row].contains("1►")
 }
-
-// The numbers of the flights that are drawn on the runway, from west to east.
-fn on_runway(morning: Morning, now: Size) -> List<Int> {
-  row = picture_of(morning, now).lines()[runway_row]
-  row.char_list().filter_map(mark => mark.to_digit(10)).map(digit => Int(digit))
-}
-
-fn otter(number: Size) -> CallSign { CallSign { airline: :otter, number } }
 
 // Flight 1 takes off at second 56, and two more land at around that time, one at each exit.
 test "whenever flights land, none on the runway covers a takeoff or passes through another" {

@@ -10,6 +10,13 @@ test "Esc cancels a draft before it leaves, and leaving isn't solving" {
   expect not player.press(escape).contains("✓") and player.app.game is none
 }
 
+test "a win counts even if I leave before its verdict shows" {
+  var player = Player.in_scenario("First Light")
+  expect not player.send("0:36", "2trc").contains("Everyone got there")
+  menu = player.press(escape)
+  expect menu.contains("✓ First Light") and selected_row(menu) == "Stepped On 3 aircraft"
+}
+
 test "a morning that was won keeps its check mark, though a later try fails" {
   var player = Player.in_scenario("First Light")
   _ = player.send("0:36", "2trc")

@@ -1,10 +1,23 @@
 // Helpers that read the parts of a screen from its text, from the top down.
+import ./airport { Cell }
 import ./map_view
 
 // The clock at the end of the title bar, which has "► " before it while it's running.
 pub fn clock_on(screen: Str) -> Text {
   clock = screen.lines()[0].split_text("  ").last() else panic("there's no title bar in {screen}")
   clock.trim()
+}
+
+// The cells of the map that have a dot. The map is below the title bar, with two columns to a cell.
+pub fn dots_on(screen: Str) -> List<Cell> {
+  var dots = List<Cell>()
+  for y, row in screen.lines()[1..=map_view.rows] {
+    for column, mark in row.char_list() {
+      if mark == '•' { dots.push(Cell { x: column / 2, y }) }
+    }
+  }
+
+  dots
 }
 
 // What the strip by the map says that this flight is doing.
@@ -30,9 +43,13 @@ pub fn read_back_on(screen: Str) -> Text { desk_between(screen, "Read back", "�
 
 pub fn draft_on(screen: Str) -> Text { desk_between(screen, "“", "”") }
 
-pub fn findings_on(screen: Str) -> Text {
-  desk_between(screen, "Everyone got there ", "Radio").replace("─", "").trim()
+fn verdict_under(title: Str, screen: Str) -> Text {
+  desk_between(screen, "{title} ", "Radio").replace("─", "").trim()
 }
+
+pub fn findings_on(screen: Str) -> Text { verdict_under("Everyone got there", screen) }
+
+pub fn stranded_on(screen: Str) -> Text { verdict_under("That didn't do it", screen) }
 
 // The position of the radio strip among the screen's rows. The transcript is right below it.
 pub fn strip_row(screen: Str) -> Size {

@@ -1,6 +1,6 @@
 // What a flight is said to be doing.
 import ./player { Player, end, right, second_of, up }
-import ./screens { clock_on, status_on }
+import ./screens { clock_on, status_on, stranded_on }
 
 test "in Morning 801, a crew that's holding position keeps still with another at its side" {
   var player = Player.in_morning(801)
@@ -53,4 +53,20 @@ test "two that face each other are only held up, if one is waiting to turn away"
   expect screen.contains("4►◄5")
   expect status_on(screen, "Puffin 647") == "held up by Heron 694"
   expect status_on(screen, "Heron 694") == "held up by Badger 3"
+}
+
+test "a new hold sets a crew moving that was holding position" {
+  var player = Player.in_scenario("Rush Hour")
+  _ = player.send("1:17", "1sf")
+  expect status_on(player.step_to("1:20"), "Petrel 60") == "holding position"
+  expect status_on(player.step_to("1:21"), "Petrel 60") == "taxiing"
+}
+
+test "in Morning 509, an arrival whose exit stays blocked is still landing at the verdict" {
+  var player = Player.in_morning(509)
+  _ = player.send("0:53", "1p")
+  ending = player.press(end)
+  expect clock_on(ending) == "2:00"
+  expect stranded_on(ending)
+    == "Petrel 8 is holding position. Otter 1 is held up by Petrel 8. Heron 634 is landing."
 }

@@ -1,6 +1,8 @@
 // A draft's warnings, and what comes of sending the call anyway.
-import ./player { Player, backspace, enter, escape, second_of }
-import ./screens { my_calls_on, read_back_on, status_on }
+import ./player { Player, backspace, end, enter, escape, second_of }
+import ./screens {
+  clock_on, dots_on, my_calls_on, read_back_on, status_on, stranded_on, transcript_on,
+}
 
 test "a draft warns that a crew hasn't landed yet" {
   var player = Player.in_scenario("Stepped On")
@@ -33,6 +35,21 @@ test "a draft warns of an impossible route, and can be undone or canceled" {
   expect not player.press(each(backspace.repeat(3), escape)).contains("Your call")
 }
 
+test "an impossible route can still be sent, and the crew says that it's unable" {
+  var player = Player.in_scenario("First Light")
+  expect player.draft_at("0:36", "2trcf").contains("They can't get there that way")
+  expect my_calls_on(player.press(enter))
+    == ["0:36 YOU Otter 8, taxi to Runway 9 via Charlie, Foxtrot"]
+
+  answered = player.step_to("0:42")
+  expect transcript_on(answered).last() == "► 0:42 pilot  unable, Otter 8"
+  expect dots_on(answered).is_empty()
+
+  ending = player.press(end)
+  expect clock_on(ending) == "1:17"
+  expect stranded_on(ending) == "Heron 421 is facing Otter 8. Otter 8 is facing Heron 421."
+}
+
 test "a draft of hold short warns if the route won't join that taxiway, after other warnings" {
   (time, keys, said) = each(
     ("1:19", "4sd", "It fits"),
@@ -63,4 +80,19 @@ test "a hold is sent and read back even if the route won't join its taxiway" {
   screen = player.step_to(ends)
   expect read_back_on(screen) == "hold short of Delta, Otter 8"
   expect status_on(screen, "Otter 8") == status
+}
+
+test "in Morning 35, a call that fits is mistaken, and the late readback talks over the tower" {
+  var player = Player.in_morning(35)
+  expect player.draft_at("0:37", "3t3").contains("It fits")
+  _ = player.press(enter)
+  lines = transcript_on(player.step_to("0:46"))
+  [own, mistaken, next] = lines.last_items(3) else panic("the transcript is too short")
+  expect own == "  0:41 pilot  taxi to Gate 3 ▒▒▒▒▒▒▒▒"
+  expect mistaken == "  0:43 pilot  ▒▒▒▒▒▒▒▒ ▒▒▒▒▒▒▒▒"
+  expect next.starts_with("► 0:46 TOWER  [Heron 1]")
+
+  ending = player.press(end)
+  expect clock_on(ending) == "2:00"
+  expect stranded_on(ending) == "Heron 1 is facing Otter 1. Otter 1 is facing Heron 1."
 }
