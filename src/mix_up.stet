@@ -83,8 +83,17 @@ pub fn MixUp.added_to(self, take script: Script) -> Script {
 
 // A driver talks for just these seconds. The recording has only noise for it.
 fn interruption(start: Size, end: Size) -> Transmission {
-  remark = ["ahem", "is this thing on?", "has anybody seen my other glove?"][end - start - 1]
-  scenarios.chatter(start, :vehicle, remark)
+  scenarios.chatter(start, :vehicle, remark_lasting(end - start))
+}
+
+// An order's longest phrase takes 3 s, and so does a call sign with the second before it.
+type InterruptionSeconds = Int where 1 <= it <= 3
+
+// A remark's time on the air goes by its length, so each of these is worded to take just so long.
+table remark_lasting(seconds: InterruptionSeconds) -> Str {
+  1 => "ahem"
+  2 => "is this thing on?"
+  3 => "has anybody seen my other glove?"
 }
 
 fn rename(edit script: Script, from: CallSign, to: CallSign) {

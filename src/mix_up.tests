@@ -86,3 +86,8 @@ test "an order that can't be followed, or a request before landing, has gone wro
 
   expect not are_all_that_went_wrong([], Morning.new(script))
 }
+
+test "an interruption lasts just as long as it's meant to" {
+  end = each(11..=13)
+  expect interruption(10, end).span() == radio.Span { start: 10, end }
+}

@@ -1,4 +1,5 @@
 // Finds a numbered morning, by making up sound ones until a mix-up turns one into a good puzzle.
+// A sound morning has no mix-up in it yet, and everyone gets there.
 //
 // Players pass these numbers around, so each must keep its morning. Any change to what's drawn, or
 // to what's accepted, gives them others. Draw only with `below` and `shuffle`, whose results are
@@ -33,18 +34,18 @@ pub fn find(number: Number) -> Puzzle uses nothing {
   loop {
     rng.shuffle(edit names)
     journeys = line_ups[rng.below(line_ups.size)]
-    clear = schedule.draw(edit rng, journeys, names) else continue
-    if puzzle_from(edit rng, number, clear, must_be_hard) is some(found) { return found }
+    sound = schedule.draw(edit rng, journeys, names) else continue
+    if puzzle_from(edit rng, number, sound, must_be_hard) is some(found) { return found }
   }
 }
 
-fn puzzle_from(edit rng: Rng, number: Number, clear: Morning, must_be_hard: Bool) -> Puzzle? {
-  if not mix_up.are_all_that_went_wrong([], clear) { return none }
-  for cause in likely_causes(edit rng, clear.script) {
-    var original = Morning.new(cause.added_to(copy clear.script)), harmless: MixUp? = none
+fn puzzle_from(edit rng: Rng, number: Number, sound: Morning, must_be_hard: Bool) -> Puzzle? {
+  if not mix_up.are_all_that_went_wrong([], sound) { return none }
+  for cause in likely_causes(edit rng, sound.script) {
+    var original = Morning.new(cause.added_to(copy sound.script)), harmless: MixUp? = none
     if not is_standoff(original, [cause]) { continue }
     if number >= first_with_harmless_mix_up {
-      extra = harmless_beside(edit rng, cause, clear.script, original) else continue
+      extra = harmless_beside(edit rng, cause, sound.script, original) else continue
       (original, harmless) = (Morning.new(extra.added_to(original.script)), extra)
     }
 

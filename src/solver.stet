@@ -10,15 +10,16 @@ import ./schedule { links }
 // A call has to win at this many seconds running, so that it doesn't hang on one.
 const leeway = 3
 
-// A short call that wins at its own second and the next two, and begins after `after`. It tries
-// only the start of each gap, and only the crews that end nose to nose, so it may miss one.
+// A short call that begins after `after`, and wins with no close shave at its own second and the
+// next two. It tries only the start of each gap, and only the crews that end nose to nose, so it
+// may miss one.
 pub fn winning_call(original: Morning, after: Size) -> Correction? {
   stuck = original.nose_to_nose()
   for start in original.air.map(call => call.end()).filter(end => end > after) {
     for flight in stuck {
       for instructions in worth_trying(original, flight, stuck, start) {
         call = Correction { start, to: original.script.flights[flight].call_sign, instructions }
-        if always_wins(original, call) { return call }
+        if wins_with_room_to_spare(original, call) { return call }
       }
     }
   }
@@ -48,13 +49,19 @@ fn worth_trying(
   calls
 }
 
-// The last second is tried first, since a call that's too long or too late fails there.
-fn always_wins(original: Morning, call: Correction) -> Bool {
+// The replay, or none if the call is refused or leaves anyone stranded.
+fn winning_replay(original: Morning, call: Correction) -> Morning? {
+  replayed = correction.replay(original, call) catch Refusal(_) { return none }
+  if replayed.ends_well() { replayed } else { none }
+}
+
+// Whether the call wins at each second of its leeway, and never by a close shave. The last second
+// is tried first, since a call that's too long or too late fails there.
+fn wins_with_room_to_spare(original: Morning, call: Correction) -> Bool {
   for delay in reverse 0..leeway {
     later = Correction { ..copy call, start: call.start + delay }
-    replayed = correction.replay(original, later) catch Refusal(_) { return false }
-    if not replayed.ends_well() { return false }
-    if replayed.moments.any(moment => has_close_shave(moment.aircraft)) { return false }
+    won = winning_replay(original, later) else return false
+    if won.moments.any(moment => has_close_shave(moment.aircraft)) { return false }
   }
 
   true
@@ -73,16 +80,14 @@ fn has_close_shave(all: [Aircraft]) -> Bool {
   })
 }
 
-fn wins(original: Morning, call: Correction) -> Bool {
-  correction.replay(original, call).ends_well() catch Refusal(_) { false }
-}
-
 // Whether saying the order again, word for word, wins at any second, even one before the order.
+// A close shave counts here, as it would for a player.
 pub fn can_just_repeat(original: Morning, order: Transmission) -> Bool {
   to = order.addressee() else panic("an order is for nobody")
   instructions = phrases.instructions_in(order.phrases)
   for start in 0..original.last_second() {
-    if wins(original, Correction { start, to, instructions: copy instructions }) { return true }
+    again = Correction { start, to, instructions: copy instructions }
+    if winning_replay(original, again) is not none { return true }
   }
 
   false
