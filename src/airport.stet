@@ -33,6 +33,9 @@ pub table Taxiway | title: Str | letter: Char | from: Cell  | to: Cell {
   foxtrot         | "Foxtrot"  | 'f'          | cell(23, 2) | cell(23, 6)
 }
 
+// The taxiways between Alpha and Bravo.
+pub const links: [Taxiway; 4] = [:charlie, :delta, :echo, :foxtrot]
+
 // A junction belongs to both of its taxiways.
 pub fn Taxiway.has(self, spot: Cell) -> Bool { is_between(spot, @from, @to) }
 
@@ -46,6 +49,9 @@ pub table Place | title: Str  | cell: Cell  | joins: Taxiway | way_out: Heading 
   mid_exit      | "Mid exit"  | cell(12, 7) | :bravo         | :north
   east_exit     | "East exit" | cell(20, 7) | :bravo         | :north
 }
+
+// Whether an aircraft can park there.
+pub fn Place.is_stand(self) -> Bool { self is :gate_1 | :gate_2 | :gate_3 | :cargo }
 
 pub fn Place.start(self) -> Position { Position { cell: @cell, heading: @way_out } }
 

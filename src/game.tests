@@ -1,5 +1,6 @@
 import ./morning { Flight, Script }
 import ./numbered
+import ./radio
 
 // The game once these keys have been sent at that second, or none if the call is refused.
 fn typed_at(take game: Game, second: Int, keys: Str) -> Game? {
@@ -60,7 +61,7 @@ fn late_request() -> Scenario {
   heron = CallSign { airline: :heron, number: 421 }
   script = Script {
     flights: [Flight { call_sign: heron, from: :gate_1, to: :runway }],
-    calls: [scenarios.request(120, heron, "Gate 1")],
+    calls: [radio.request(120, heron, "Gate 1")],
   }
 
   Scenario { ..scenarios.all[0], script }

@@ -3,7 +3,6 @@ import ./morning { Flight, Morning, Script }
 import ./phrases { CallSign }
 import ./player { Player, down, end, home }
 import ./radio
-import ./scenarios
 import ./screens { clock_on, status_on }
 import ./view { help }
 
@@ -62,8 +61,8 @@ test "whatever was said before, a crew takes a similar call sign's route just wh
   for start in [0, 10, 20] {
     calls.push(
       each(
-        scenarios.request(start, own, "Gate 1"),
-        scenarios.stand_by(start, own),
+        radio.request(start, own, "Gate 1"),
+        radio.stand_by(start, own),
         radio.order(start, own, [:hold(:position)]),
         radio.order(start, own, [:taxi_to(:cargo)]),
       )

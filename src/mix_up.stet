@@ -5,7 +5,6 @@ import ./crew
 import ./morning { Morning, Script }
 import ./phrases { CallSign, Phrase }
 import ./radio { Fade, Transmission }
-import ./scenarios
 import ./traffic
 import ./transcript
 
@@ -83,7 +82,7 @@ pub fn MixUp.added_to(self, take script: Script) -> Script {
 
 // A driver talks for just these seconds. The recording has only noise for it.
 fn interruption(start: Size, end: Size) -> Transmission {
-  scenarios.chatter(start, :vehicle, remark_lasting(end - start))
+  radio.chatter(start, :vehicle, remark_lasting(end - start))
 }
 
 // An order's longest phrase takes 3 s, and so does a call sign with the second before it.

@@ -1,7 +1,6 @@
 import ./morning { Flight }
 import ./phrases { taxi }
-import ./radio { order }
-import ./scenarios { request, stand_by }
+import ./radio { order, request, stand_by }
 
 const heron = CallSign { airline: :heron, number: 421 }
 const otter = CallSign { airline: :otter, number: 8 }

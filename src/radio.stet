@@ -20,6 +20,22 @@ pub fn order(start: Size, to: CallSign, instructions: [Instruction]) -> Transmis
   Transmission { start, speaker: :tower, phrases }
 }
 
+pub fn request(start: Size, from: CallSign, place: Str) -> Transmission {
+  Transmission {
+    start,
+    speaker: :crew(from),
+    phrases: [:call_sign(from), :remark(place), :request_taxi],
+  }
+}
+
+pub fn stand_by(start: Size, to: CallSign) -> Transmission {
+  Transmission { start, speaker: :tower, phrases: [:call_sign(to), :remark("stand by")] }
+}
+
+pub fn chatter(start: Size, speaker: Speaker, words: Str) -> Transmission {
+  Transmission { start, speaker, phrases: words.split_text(", ").map(part => Phrase.remark(part)) }
+}
+
 // Who the tower is calling. It's none for anyone else's call, and for one to all stations.
 pub fn Transmission.addressee(self) -> CallSign? {
   if @speaker is :tower and @phrases.first() is some(:call_sign(called)) { called } else { none }

@@ -3,7 +3,7 @@
 import ./correction { Correction }
 import ./morning { Flight, Script }
 import ./phrases { CallSign, taxi }
-import ./radio { Fade, Span, Speaker, Transmission, order }
+import ./radio { Fade, Span, chatter, order, request, stand_by }
 
 pub data Scenario {
   title: Text,
@@ -30,26 +30,6 @@ const heron = CallSign { airline: :heron, number: 421 }
 const otter = CallSign { airline: :otter, number: 8 }
 const petrel = CallSign { airline: :petrel, number: 305 }
 const puffin = CallSign { airline: :puffin, number: 60 }
-
-pub fn request(start: Size, from: CallSign, place: Str) -> Transmission {
-  Transmission {
-    start,
-    speaker: :crew(from),
-    phrases: [:call_sign(from), :remark(place), :request_taxi],
-  }
-}
-
-pub fn stand_by(start: Size, to: CallSign) -> Transmission {
-  Transmission { start, speaker: :tower, phrases: [:call_sign(to), :remark("stand by")] }
-}
-
-pub fn chatter(start: Size, speaker: Speaker, words: Str) -> Transmission {
-  Transmission {
-    start,
-    speaker,
-    phrases: words.split_text(", ").map(part => phrases.Phrase.remark(part)),
-  }
-}
 
 fn fade(crew: CallSign, start: Int, end: Int) -> Fade { Fade { crew, span: Span { start, end } } }
 

@@ -1,15 +1,11 @@
 // Makes up a morning that goes well on a clear radio. The tower hands out routes by lot, and if two
 // aircraft would meet head on, changes an order. So some of its words matter, and can be lost.
 import random { Rng }
-import ./airport { Place, Taxiway }
+import ./airport { Taxiway, links }
 import ./morning { Flight, Morning, Script }
 import ./phrases { CallSign, Instruction, taxi }
 import ./radio { Transmission }
-import ./scenarios
 import ./traffic { Journey }
-
-// The taxiways between Alpha and Bravo.
-pub const links: [Taxiway; 4] = [:charlie, :delta, :echo, :foxtrot]
 
 // The tower sends nobody further than this, in cells.
 const longest_route = 42
@@ -110,7 +106,7 @@ fn any_route(edit rng: Rng, flight: Flight) -> List<Instruction> {
     (link, second_link) = (links[rng.below(links.size)], links[rng.below(links.size)])
     via: List<Taxiway> = if flight.to is :runway {
       [:alpha, link, :bravo]
-    } else if not traffic.is_stand(flight.from) {
+    } else if not flight.from.is_stand() {
       [:bravo, link, :alpha]
     } else if link == second_link {
       [:alpha]
@@ -162,7 +158,7 @@ fn Schedule.script(self) -> Script {
     call = @transmission(turn.words, start)
     quiet_from = call.end() + if turn.words is :order(_, _) { call.seconds() } else { 0 }
     script.calls.push(call)
-    if turn.words is :request(flight) and not traffic.is_stand(@flights[flight].from) {
+    if turn.words is :request(flight) and not @flights[flight].from.is_stand() {
       script.flights[flight].appears_at = start
     }
   }
@@ -173,9 +169,9 @@ fn Schedule.script(self) -> Script {
 fn Schedule.transmission(self, words: Words, start: Size) -> Transmission {
   match words {
     :request(flight) =>
-      scenarios.request(start, @flights[flight].call_sign, @flights[flight].from.title)
-    :stand_by(flight) => scenarios.stand_by(start, @flights[flight].call_sign)
+      radio.request(start, @flights[flight].call_sign, @flights[flight].from.title)
+    :stand_by(flight) => radio.stand_by(start, @flights[flight].call_sign)
     :order(flight, instructions) => radio.order(start, @flights[flight].call_sign, instructions)
-    :chatter(remark) => scenarios.chatter(start, :vehicle, remark)
+    :chatter(remark) => radio.chatter(start, :vehicle, remark)
   }
 }

@@ -5,7 +5,6 @@ import ./ground { Aircraft }
 import ./morning { Morning }
 import ./phrases { Instruction, taxi }
 import ./radio { Transmission }
-import ./schedule { links }
 
 // A call has to win at this many seconds running, so that it doesn't hang on one.
 const leeway = 3
@@ -45,7 +44,7 @@ fn worth_trying(
     }
   }
 
-  for link in links { calls.push(taxi(flights[flight].to, [link])) }
+  for link in airport.links { calls.push(taxi(flights[flight].to, [link])) }
   calls
 }
 

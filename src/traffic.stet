@@ -22,14 +22,12 @@ pub fn aircraft_in(number: Number) -> Size { band_of(number).aircraft }
 
 pub data Journey { from: Place, to: Place }
 
-pub fn is_stand(place: Place) -> Bool { place is :gate_1 | :gate_2 | :gate_3 | :cargo }
-
 // An aircraft lands and parks, or leaves its stand for the runway or for another stand.
 fn all_journeys() -> List<Journey> {
   var journeys = List<Journey>()
   for from in Place.all.filter(place => place is not :runway) {
     for to in Place.all {
-      if to != from and (is_stand(to) or (is_stand(from) and to is :runway)) {
+      if to != from and (to.is_stand() or (from.is_stand() and to is :runway)) {
         journeys.push(Journey { from, to })
       }
     }
@@ -39,7 +37,7 @@ fn all_journeys() -> List<Journey> {
 }
 
 fn Journey.shares_a_stand_with(self, other: Journey) -> Bool {
-  (@from == other.from and is_stand(@from)) or (@to == other.to and is_stand(@to))
+  (@from == other.from and @from.is_stand()) or (@to == other.to and @to.is_stand())
 }
 
 // Every way to choose that many of the journeys, with no two from one stand or to one stand.
