@@ -3,7 +3,7 @@ import ./airport { Cell, Place }
 import ./ground { Aircraft, seconds_per_cell }
 import ./morning { Morning }
 import ./phrases { CallSign }
-import ./radio { Transmission }
+import ./radio { Order, Transmission }
 import ./transcript { Piece }
 
 pub data Comparison { ordered: List<Piece>, read_back: List<Piece>, went: Text }
@@ -11,10 +11,7 @@ pub data Comparison { ordered: List<Piece>, read_back: List<Piece>, went: Text }
 // Compares the flight's latest order. Its readback is included from the moment the order begins.
 pub fn compare(morning: Morning, flight: Size, now: Size) -> Comparison {
   (air, call_sign) = (morning.air[..], morning.script.flights[flight].call_sign)
-  order = air.find_last_where(call => {
-    is_order_to(call, call_sign, now) and not phrases.instructions_in(call.phrases).is_empty()
-  })
-
+  order = air.find_last_where(call => order_so_far(call, call_sign, now) is not none)
   due = if order is some(index) { air[index].end() } else { 0 }
   answer = air.find_last_where(call => {
     call.speaker == :crew(call_sign)
@@ -30,8 +27,9 @@ pub fn compare(morning: Morning, flight: Size, now: Size) -> Comparison {
   }
 }
 
-fn is_order_to(call: Transmission, call_sign: CallSign, now: Size) -> Bool {
-  call.start <= now and call.addressee() == call_sign
+// The call's order, if it's for that crew and has begun by now.
+fn order_so_far(call: Transmission, to: CallSign, now: Size) -> Order? {
+  if call.start <= now and call.addressee() == to { call.as_order() } else { none }
 }
 
 fn place_at(spot: Cell) -> Place? { Place.all.first_where(place => place.cell == spot) }
@@ -48,23 +46,19 @@ fn journey(trail: [Cell]) -> Text {
 
 // The way that the flight's latest route would have taken it, if every word had been heard.
 pub fn ordered_route(morning: Morning, flight: Size, now: Size) -> List<Cell>? {
-  order = try morning.air.last_where(call => {
-    is_order_to(call, morning.script.flights[flight].call_sign, now)
-      and call.phrases.any(phrase => phrase is :instruction(:taxi_to(_)))
+  call_sign = morning.script.flights[flight].call_sign
+  latest = try morning.air.last_where(call => {
+    order_so_far(call, call_sign, now) is some(order) and order.destination() is not none
   })
 
-  route_given(morning, flight, order)
+  route_given(morning, flight, latest)
 }
 
-// The route in this order, from where the flight is as it ends. It's none if it can't be followed.
-pub fn route_given(morning: Morning, flight: Size, order: Transmission) -> List<Cell>? {
-  instructions = phrases.instructions_in(order.phrases)
-  position = morning.moments[min(order.end(), morning.last_second())].aircraft[flight].position
-  airport.route(
-    position,
-    try phrases.destination_in(instructions),
-    phrases.taxiways_in(instructions),
-  )
+// The route in this call, from where the flight is as it ends. It's none if it can't be followed.
+pub fn route_given(morning: Morning, flight: Size, call: Transmission) -> List<Cell>? {
+  order = try call.as_order()
+  called = morning.moments[min(call.end(), morning.last_second())].aircraft[flight]
+  order.route_from(called.position)
 }
 
 // What the flight is doing, in a few words.

@@ -1,10 +1,9 @@
 // The ways in which one order of a sound script can be misheard. Each only adds to the script, or
 // renames a flight, so to undo one is just to leave it out.
-import ./airport
 import ./crew
 import ./morning { Morning, Script }
 import ./phrases { CallSign, Phrase }
-import ./radio { Fade, Transmission }
+import ./radio { Fade, Order, Transmission }
 import ./traffic
 import ./transcript
 
@@ -21,27 +20,27 @@ pub data MixUp {
 // Every mix-up that could befall the script, whether or not it would do any harm.
 pub fn possible_in(script: Script) -> List<MixUp> {
   var found = List<MixUp>(), waiting = List<Size>()
-  for order, call in script.calls {
+  for at, call in script.calls {
     if call.speaker is :crew(own) { waiting.push(script.flight_called(own)) }
-    if not call.is_order() { continue }
-    called = script.flight_called(call.addressee() else panic("an order is for nobody"))
+    order = call.as_order() else continue
+    called = script.flight_called(order.to)
 
     // A crew that missed its first order would just stay where it was.
     if not waiting.has(called) {
-      found.push(MixUp { kind: :call_sign_talked_over, order, phrase: 0, misled: called })
+      found.push(MixUp { kind: :call_sign_talked_over, order: at, phrase: 0, misled: called })
     }
 
     waiting.retain(flight => flight != called)
     for other in waiting {
-      if could_take(script, other, call) {
-        found.push(MixUp { kind: :similar_call_sign, order, phrase: 0, misled: other })
+      if could_take(script, other, order) {
+        found.push(MixUp { kind: :similar_call_sign, order: at, phrase: 0, misled: other })
       }
     }
 
     // A crew that missed the first instruction would ask the tower to say again.
     for phrase in 2..call.phrases.size {
       for kind in [Kind.fade, :words_talked_over] {
-        found.push(MixUp { kind, order, phrase, misled: called })
+        found.push(MixUp { kind, order: at, phrase, misled: called })
       }
     }
   }
@@ -51,28 +50,29 @@ pub fn possible_in(script: Script) -> List<MixUp> {
 
 // Whether a crew that's waiting for a route could follow this one, if it had a similar call sign.
 // A morning has at most one such pair, since a second would give the cause away.
-fn could_take(script: Script, flight: Size, order: Transmission) -> Bool {
-  (taker, given) = (script.flights[flight], phrases.instructions_in(order.phrases))
-  place = phrases.destination_in(given) else return false
-  if phrases.hold_in(given) is some(:give_way(named, _)) and named == taker.call_sign {
-    return false
-  }
+fn could_take(script: Script, flight: Size, order: Order) -> Bool {
+  taker = script.flights[flight]
+  if order.hold() is some(:give_way(named, _)) and named == taker.call_sign { return false }
 
   names = script.flights.map(one => one.call_sign)
   names.all(name => names.count(other => other.sounds_like(name)) == 1)
-    and airport.route(taker.from.start(), place, phrases.taxiways_in(given)) is not none
+    and order.route_from(taker.from.start()) is not none
+}
+
+// The order that it spoils.
+pub fn MixUp.order_in(self, script: Script) -> Order {
+  script.calls[@order].as_order() else panic("a mix-up is in a call that's no order")
 }
 
 // The script with this mix-up in it.
 pub fn MixUp.added_to(self, take script: Script) -> Script {
-  order = script.calls[@order]
-  (span, own) = (order.phrase_span(@phrase), script.flights[@misled].call_sign)
+  (span, own) = (script.calls[@order].phrase_span(@phrase), script.flights[@misled].call_sign)
   match @kind {
     :fade => script.fades.push(Fade { crew: own, span })
     :words_talked_over => script.calls.push(interruption(span.start, span.end))
     :call_sign_talked_over => script.calls.push(interruption(span.start - 1, span.end))
     :similar_call_sign => {
-      called = order.addressee() else panic("an order is for nobody")
+      called = @order_in(script).to
       rename(edit script, own, traffic.sound_alike(called, own.airline))
     }
   }
@@ -121,8 +121,9 @@ fn rename(edit script: Script, from: CallSign, to: CallSign) {
 // each other order is read back word for word, and no crew talks or is called off the frequency.
 pub fn are_all_that_went_wrong(mix_ups: [MixUp], played: Morning) -> Bool {
   for index, call in played.script.calls {
+    order = call.as_order() else continue
     is_spoiled = mix_ups.any(mix_up => mix_up.order == index)
-    if call.is_order() and is_read_back(call, played) == is_spoiled { return false }
+    if is_read_back(order, call.end(), played) == is_spoiled { return false }
   }
 
   played.air.all(call => {
@@ -132,10 +133,9 @@ pub fn are_all_that_went_wrong(mix_ups: [MixUp], played: Morning) -> Bool {
 }
 
 // Whether just one crew answers, and says all that the tower did.
-fn is_read_back(order: Transmission, played: Morning) -> Bool {
-  called = order.addressee() else return false
-  whole = crew.Reply.readback(phrases.instructions_in(order.phrases)).phrases(called)
-  answers = played.air.filter(call => 0 <= call.start - order.end() <= morning.hesitation)
+fn is_read_back(order: Order, ended: Size, played: Morning) -> Bool {
+  whole = crew.Reply.readback(order.instructions).phrases(order.to)
+  answers = played.air.filter(call => 0 <= call.start - ended <= morning.hesitation)
   answers.map(answer => answer.phrases) == [whole]
 }
 

@@ -31,8 +31,8 @@ fn check_manners(played: Morning) {
     }
   }
 
-  for order in played.script.calls.filter(call => call.is_order()) {
-    called = order.addressee() else panic("an order is for nobody")
+  for order in played.script.calls {
+    called = order.as_order()?.to else continue
     expect played.air.any(call => {
       call.speaker == :crew(called)
         and call.phrases.has(:request_taxi)
@@ -89,7 +89,7 @@ fn check_mishearings(number: Number, original: Morning) -> Mishearing {
   }
 
   // Each leaves a clue, and nothing else looks like one.
-  for order in original.script.calls.filter(call => call.is_order()) {
+  for order in original.script.calls.filter(call => call.as_order() is not none) {
     is_misheard = all.any(one => one.order == order)
     expect mishearing.looks_clean(original, order.start) == not is_misheard
   }

@@ -49,9 +49,12 @@ fn puzzle_from(edit rng: Rng, number: Number, sound: Morning, must_be_hard: Bool
       (original, harmless) = (Morning.new(extra.added_to(original.script)), extra)
     }
 
-    order = original.script.calls[cause.order]
-    if must_be_hard and solver.can_just_repeat(original, order) { continue }
-    solution = solver.winning_call(original, order.start) else continue
+    if must_be_hard and solver.can_just_repeat(original, cause.order_in(original.script)) {
+      continue
+    }
+
+    went_wrong = original.script.calls[cause.order]
+    solution = solver.winning_call(original, went_wrong.start) else continue
     return Puzzle { script: original.script, cause, harmless, solution }
   }
 

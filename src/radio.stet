@@ -1,5 +1,6 @@
 // The one frequency that everybody shares, and what gets through on it.
-import ./phrases { CallSign, Instruction, Phrase }
+import ./airport { Cell, Place, Position }
+import ./phrases { CallSign, Hold, Instruction, Phrase }
 
 // Seconds since the recording began. `end` isn't included.
 pub data Span { start: Int, end: Int }
@@ -41,9 +42,24 @@ pub fn Transmission.addressee(self) -> CallSign? {
   if @speaker is :tower and @phrases.first() is some(:call_sign(called)) { called } else { none }
 }
 
-// Whether the tower is telling a crew what to do, and not just to stand by.
-pub fn Transmission.is_order(self) -> Bool {
-  @addressee() is not none and @phrases.any(phrase => phrase is :instruction(_))
+// What a call from the tower tells one crew to do.
+pub data Order { to: CallSign, instructions: List<Instruction> }
+
+// The order in this call. "Stand by" has none, though it has an addressee.
+pub fn Transmission.as_order(self) -> Order? {
+  to = try @addressee()
+  instructions = phrases.instructions_in(@phrases)
+  if instructions.is_empty() { none } else { Order { to, instructions } }
+}
+
+pub fn Order.destination(self) -> Place? { phrases.destination_in(@instructions) }
+
+pub fn Order.hold(self) -> Hold? { phrases.hold_in(@instructions) }
+
+// The way that a crew would go from there if it heard every word. It's none if the order gives no
+// route, or one that can't be followed.
+pub fn Order.route_from(self, position: Position) -> List<Cell>? {
+  airport.route(position, try @destination(), phrases.taxiways_in(@instructions))
 }
 
 pub fn Transmission.seconds(self) -> Size { @phrases.sum(phrase => phrase.seconds()) }

@@ -4,7 +4,7 @@ import ./correction { Correction, Refusal }
 import ./ground { Aircraft }
 import ./morning { Morning }
 import ./phrases { Instruction, taxi }
-import ./radio { Transmission }
+import ./radio { Order }
 
 // A call has to win at this many seconds running, so that it doesn't hang on one.
 const leeway = 3
@@ -81,11 +81,9 @@ fn has_close_shave(all: [Aircraft]) -> Bool {
 
 // Whether saying the order again, word for word, wins at any second, even one before the order.
 // A close shave counts here, as it would for a player.
-pub fn can_just_repeat(original: Morning, order: Transmission) -> Bool {
-  to = order.addressee() else panic("an order is for nobody")
-  instructions = phrases.instructions_in(order.phrases)
+pub fn can_just_repeat(original: Morning, order: Order) -> Bool {
   for start in 0..original.last_second() {
-    again = Correction { start, to, instructions: copy instructions }
+    again = Correction { start, to: order.to, instructions: copy order.instructions }
     if winning_replay(original, again) is not none { return true }
   }
 

@@ -22,6 +22,7 @@ test "no call is found once it's too late" {
 test "First Light's order can just be said again, and No Answer's can't" {
   (title, second, can) = each(("First Light", 23, true), ("No Answer", 17, false))
   original = original_of(title)
-  order = original.air.first_where(call => call.start == second) else panic("no such order")
+  said = original.air.first_where(call => call.start == second) else panic("no such call")
+  order = said.as_order() else panic("that call is no order")
   expect can_just_repeat(original, order) == can
 }
