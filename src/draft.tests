@@ -1,5 +1,3 @@
-import ./transcript
-
 const heron = CallSign { airline: :heron, number: 421 }
 const otter = CallSign { airline: :otter, number: 8 }
 
@@ -41,6 +39,6 @@ test "the call that goes out is the one that the draft showed" (picks: [u8; 8]) 
     draft = choices[pick % choices.size].next
     call = draft.correction(7) else continue
     expect call.start == 7
-    expect transcript.text_of(transcript.recorded([call.transmission()], 0)) == draft.words()
+    expect call.transmission().words() == draft.words()
   }
 }

@@ -212,7 +212,7 @@ pub fn Game.is_won(self) -> Bool { @has_verdict() and @morning().ends_well() }
 // Returns the hints so far, with one more. The last is a call that works.
 pub fn Game.ask_for_hint(edit self) -> Text {
   solution = @scenario.solution
-  words = transcript.text_of(transcript.recorded([solution.transmission()], 0))
+  words = solution.transmission().words()
   hints = @scenario.hints + ["At {transcript.clock(solution.start)}, say “{words}”."]
   @hints_given = min(@hints_given + 1, hints.size)
   hints[..@hints_given].join("\n\n")

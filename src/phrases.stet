@@ -67,6 +67,11 @@ pub fn Phrase.words(self, previous: Phrase?) -> Text {
   }
 }
 
+// What sets a phrase's words off from the last one's.
+pub fn separator_before(words: Str) -> Text {
+  if words.starts_with("via ") { " " } else { ", " }
+}
+
 pub fn instructions_in(phrases: [Phrase]) -> List<Instruction> {
   // Crews' readbacks are made of this, so it must neither add an instruction nor lose one.
   claim every given in result { phrases.has(:instruction(given)) }

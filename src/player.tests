@@ -97,8 +97,7 @@ fn keys_to_finish(words: Str, so_far: Draft, flights: [CallSign]) -> Text? {
 
 pub fn Player.send_solution(edit self) {
   solution = @game().scenario.solution
-  words = transcript.text_of(transcript.recorded([solution.transmission()], 0))
-  _ = @send(transcript.clock(solution.start), @keys_for(words))
+  _ = @send(transcript.clock(solution.start), @keys_for(solution.transmission().words()))
 }
 
 // Sends the solution, and skips to its verdict.

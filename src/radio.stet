@@ -62,6 +62,18 @@ pub fn Order.route_from(self, position: Position) -> List<Cell>? {
   airport.route(position, try @destination(), phrases.taxiways_in(@instructions))
 }
 
+// The call as it was spoken, whatever was heard of it.
+pub fn Transmission.words(self) -> Text {
+  var text = ""
+  for at, phrase in @phrases {
+    words = phrase.words(@phrases.get(at - 1))
+    if at > 0 { text += phrases.separator_before(words) }
+    text += words
+  }
+
+  text
+}
+
 pub fn Transmission.seconds(self) -> Size { @phrases.sum(phrase => phrase.seconds()) }
 
 pub fn Transmission.end(self) -> Size { @start + @seconds() }

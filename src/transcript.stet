@@ -57,7 +57,7 @@ pub fn recorded(air: [Transmission], index: Size) -> List<Piece> {
 
 fn separator(before: Piece, after: Piece) -> Text {
   is_noise = [before, after].any(piece => piece.text.starts_with(noise_per_second))
-  if is_noise or after.text.trim_prefix("[").starts_with("via ") { " " } else { ", " }
+  if is_noise { " " } else { phrases.separator_before(after.text.trim_prefix("[")) }
 }
 
 pub fn text_of(pieces: [Piece]) -> Text { pieces.map(piece => piece.text).join("") }

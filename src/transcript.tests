@@ -24,6 +24,14 @@ test "calls are worded as a controller would, with the gaps that are worth using
   expect [0, 12, 13, 99].map(second => line_at(lines(air), second)) == [0, 0, 1, 4]
 }
 
+test "an order that nobody talks over is recorded just as it was spoken" (
+  to: CallSign,
+  instructions: List<phrases.Instruction>,
+) {
+  call = order(0, to, instructions)
+  expect text_of(recorded([call], 0)) == call.words()
+}
+
 test "an overlap puts the tower's words in brackets, and turns a crew's into noise" {
   air = [
     order(0, heron, taxi(:cargo, [:delta])),
