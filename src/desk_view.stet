@@ -2,13 +2,13 @@
 import extra/term_ui as ui
 import extra/tui { Run, Style }
 import ./comparison
-import ./correction { Correction, Refusal }
+import ./correction { Refusal }
 import ./draft { Draft }
 import ./game { Game }
 import ./palette
 import ./radio_view
 import ./transcript { Piece }
-import ./phrases
+import ./warning { Warning }
 import ./wrapping
 
 const desk_rows = 5
@@ -98,7 +98,10 @@ pub fn draft_desk(game: Game, current: Draft, columns: Size, max_rows: Size) {
 
     ui.column(height: :fixed(1), () => ui.styled_text(offered, wraps: false))
     call = game.drafted() else return ui.label(current.prompt())
-    if warning(game, call) is some(text) { return ui.label(text, style: palette.alarm) }
+    if warning.about(call, game.morning()) is some(reason) {
+      return ui.label(wording_of(reason), style: palette.alarm)
+    }
+
     ui.label(
       "It fits: {call.seconds_needed()} s with the readback. {current.prompt()}",
       style: palette.success,
@@ -106,27 +109,13 @@ pub fn draft_desk(game: Game, current: Draft, columns: Size, max_rows: Size) {
   })
 }
 
-// Why the call can't be sent, or would be wasted.
-fn warning(game: Game, call: Correction) -> Text? {
-  (morning, flight) = (game.morning(), game.flight_called(call.to))
-  if call.refusal_in(morning) is some(refusal) { return explanation(refusal) }
-  while_called = morning.moments[call.start..=call.transmission().end()]
-  if not while_called.all(moment => moment.is_on_frequency(call.to)) {
-    return "{call.to} won't be on this frequency."
+fn wording_of(reason: Warning) -> Text {
+  match reason {
+    :refused(refusal) => explanation(refusal)
+    :off_frequency(called) => "{called} won't be on this frequency."
+    :impossible_route => "They can't get there that way, from where they'll be."
+    :never_joins(taxiway) => "Their route won't join {taxiway.title}, from where they'll be."
   }
-
-  has_route = phrases.destination_in(call.instructions) is not none
-  if has_route and comparison.route_given(morning, flight, call.transmission()) is none {
-    return "They can't get there that way, from where they'll be."
-  }
-
-  called = morning.moments[call.transmission().end()].aircraft[flight]
-  if phrases.hold_in(call.instructions) is some(:short_of(taxiway) | :give_way(_, taxiway))
-      and not called.crew.will_join(taxiway, called.position.cell) {
-    return "Their route won't join {taxiway.title}, from where they'll be."
-  }
-
-  none
 }
 
 pub fn explanation(refusal: Refusal) -> Text {

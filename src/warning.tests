@@ -1,7 +1,38 @@
 // A draft's warnings, and what comes of sending the call anyway.
+import ./ground { Aircraft }
+import ./numbered
 import ./player { Player, backspace, end, enter, escape, second_of }
+import ./radio
+import ./scenarios
 import ./screens {
   clock_on, dots_on, my_calls_on, read_back_on, status_on, stranded_on, transcript_on,
+}
+
+// Whether its hold would stop it short of its destination, if it had the field to itself.
+fn would_stop(aircraft: Aircraft) -> Bool {
+  var crew = copy aircraft.crew, here = aircraft.position.cell
+  while crew.next_cell(here) is some(next) {
+    crew.reach_next_cell()
+    here = next
+  }
+
+  not crew.plan.route.is_empty()
+}
+
+fn check_hold_warning(original: Morning, call: Correction, taxiway: Taxiway) {
+  replayed = correction.replay(original, call) catch Refusal(refusal) {
+    expect about(call, original) == :refused(refusal)
+    return
+  }
+
+  ends = call.transmission().end()
+  if not replayed.air.any(answer => answer.speaker == :crew(call.to) and answer.start == ends) {
+    expect about(call, original) == :off_frequency(call.to)
+  } else if would_stop(replayed.moments[ends].aircraft[original.script.flight_called(call.to)]) {
+    expect about(call, original) is none
+  } else {
+    expect about(call, original) == :never_joins(taxiway)
+  }
 }
 
 test "a draft warns that a crew hasn't landed yet" {
@@ -26,6 +57,48 @@ test "a crew that has reached the runway doesn't answer, as the draft warns" {
   screen = player.watch(11)
   expect screen.contains("1:17 YOU    Puffin 60, hold position")
   expect screen.contains("1:20        · · · quiet for 8 s")
+}
+
+test "a draft warns that a crew is off the frequency just when it won't answer" {
+  original = Morning.new(scenarios.all[each(0..scenarios.all.size)].script)
+  to = original.script.flights[each(0..original.script.flights.size)].call_sign
+  given = each(phrases.Instruction.resume, phrases.Instruction.taxi_to(:cargo))
+  for start in 0..=original.last_second() {
+    call = Correction { start, to, instructions: [given] }
+    replayed = correction.replay(original, call) catch Refusal(_) { continue }
+    is_answered = replayed.air.any(answer => {
+      answer.speaker == :crew(to) and answer.start == call.transmission().end()
+    })
+
+    expect (about(call, original) == :off_frequency(to)) == not is_answered
+  }
+}
+
+// The landing is at 0:20. The departure is at 0:56, the soonest that any flight can reach the
+// runway.
+test "the warning goes by both the first and the last second of the call" {
+  arrival = phrases.CallSign { airline: :heron, number: 421 }
+  departure = phrases.CallSign { airline: :otter, number: 8 }
+  script = morning.Script {
+    flights: [
+      morning.Flight { call_sign: arrival, from: :east_exit, to: :gate_1, appears_at: 20 },
+      morning.Flight { call_sign: departure, from: :gate_1, to: :runway },
+    ],
+    calls: [
+      radio.order(0, departure, [:taxi_to(:runway)]),
+      radio.Transmission { start: 90, speaker: :vehicle, phrases: [:remark("ahem")] },
+    ],
+  }
+
+  original = Morning.new(script)
+  expect original.moments[56].aircraft[1].phase == :departed(56)
+
+  (to, start, is_off) =
+    each((arrival, 19, true), (arrival, 20, false), (departure, 52, false), (departure, 53, true))
+
+  call = Correction { start, to, instructions: [:hold(:position)] }
+  expect call.transmission().seconds() == 3
+  expect about(call, original) == if is_off { :off_frequency(to) } else { none }
 }
 
 test "a draft warns of an impossible route, and can be undone or canceled" {
@@ -70,6 +143,31 @@ test "a draft of give way warns once the route won't join that taxiway" {
     each(("0:58", "It fits"), ("0:59", "Their route won't join Delta, from where they'll be."))
   var player = Player.in_scenario("First Light")
   expect player.draft_at(time, "1g2d").contains(said)
+}
+
+test "a draft warns of a hold just when it would never stop the crew" {
+  scenario = if each(false, true) {
+    numbered.scenario(each(1, 417, 600))
+  } else {
+    scenarios.all[each(0..scenarios.all.size)]
+  }
+
+  original = Morning.new(scenario.script)
+  flights = original.script.flights[..]
+  for flight, called in flights {
+    traffic = flights[(flight + 1) % flights.size].call_sign
+    for taxiway in Taxiway.all {
+      for hold in [phrases.Hold.short_of(taxiway), :give_way(traffic, taxiway)] {
+        for start in 0..=original.last_second() {
+          check_hold_warning(
+            original,
+            Correction { start, to: called.call_sign, instructions: [:hold(hold)] },
+            taxiway,
+          )
+        }
+      }
+    }
+  }
 }
 
 test "a hold is sent and read back even if the route won't join its taxiway" {
