@@ -61,6 +61,12 @@ pub fn App.open_selected(edit self) {
   }
 }
 
+// In a draft, q is beside keys that spell the call, and a slip would lose every check mark. But no
+// draft shows on a terminal that's too small.
+pub fn App.can_quit(self, is_terminal_too_small: Bool) -> Bool {
+  is_terminal_too_small or @game?.mode is not some(:drafting(_, _))
+}
+
 // If the scenario was won, the menu moves on to the next.
 pub fn App.return_to_menu(edit self) {
   spec was_won = old @game is some(left) and left.was_ever_won

@@ -32,21 +32,20 @@ pub const help = """
 // This runs again after every key or timer, so change the state only inside a handler, such as
 // `if ui.is_pressed(…)` or `if ui.every(…)`.
 pub fn show(edit app: App) {
-  var q_quits = true
-  ui.with_size((columns, rows) => {
-    if columns < min_columns or rows < min_rows {
-      ui.text("Make the terminal at least {min_columns} by {min_rows}, or press q to quit.")
-    } else {
-      menu_or_game(edit app, columns, rows)
+  ui.with_size((columns, rows) => show_at_size(edit app, columns, rows))
+}
 
-      // q is beside keys that spell a call, and a slip would lose every check mark.
-      q_quits = app.game?.mode is not some(:drafting(_, _))
-    }
-  })
+fn show_at_size(edit app: App, columns: Size, rows: Size) {
+  is_too_small = columns < min_columns or rows < min_rows
+  if is_too_small {
+    ui.text("Make the terminal at least {min_columns} by {min_rows}, or press q to quit.")
+  } else {
+    menu_or_game(edit app, columns, rows)
+  }
 
   if ui.is_pressed(:char('?')) { app.notice = Notice { title: "How to play", text: help } }
-  if q_quits and ui.is_pressed(:char('q')) { ui.quit() }
-  notice_dialog(edit app, q_quits)
+  can_quit = app.can_quit(is_too_small)
+  notice_dialog(edit app, () => if can_quit and ui.is_pressed(:char('q')) { ui.quit() })
 }
 
 fn menu_or_game(edit app: App, columns: Size, rows: Size) {
@@ -55,12 +54,13 @@ fn menu_or_game(edit app: App, columns: Size, rows: Size) {
   if (game.is_won() and ui.is_pressed(:enter)) or ui.is_pressed(:escape) { app.return_to_menu() }
 }
 
-fn notice_dialog(edit app: App, q_quits: Bool) {
-  notice = app.notice else return
+// `global_keys` work whether or not there's a notice, though a dialog shuts out all others.
+fn notice_dialog(edit app: App, global_keys: fn()) {
+  notice = app.notice else return global_keys()
   ui.dialog("notice", notice.title, width: :fixed(76), () => {
     ui.column(padding: (1, 0), () => ui.text(notice.text))
     key_bar.show([("Enter", "close")])
     if ui.is_pressed(:enter) or ui.is_pressed(:escape) { app.notice = none }
-    if q_quits and ui.is_pressed(:char('q')) { ui.quit() }
+    global_keys()
   })
 }
