@@ -4,7 +4,6 @@ import ./radio { order }
 import ./scenarios
 
 const heron = CallSign { airline: :heron, number: 421 }
-const otter = CallSign { airline: :otter, number: 8 }
 
 fn recording(scenario: Size) -> Morning { Morning.new(scenarios.all[scenario].script) }
 
@@ -34,13 +33,6 @@ test "a crew can have a readback with no order, or an order with no readback" {
   expect rows(3, 1, 50) == ["taxi to Cargo via Delta, Foxtrot", "", "from Gate 1 via Alpha"]
 }
 
-test "the status follows a flight through its morning" {
-  morning = recording(1)
-  expect [0, 45, 70, morning.last_second()].map(now => status(morning, 2, now))
-    == ["landing", "waiting for a route", "taxiing", "parked at Gate 1"]
-  expect status(morning, 0, 70) == "facing Petrel 305"
-}
-
 test "a new route takes the place of the last, though the crew never heard it" {
   morning = recording(3)
   expect [16, 17].map(now => airport.taxiways_along(ordered_route(morning, 1, now) else []))
@@ -66,27 +58,4 @@ test "the readback is the crew's latest, even if that answers someone else's ord
 test "where a flight went is up to the second" {
   expect [31, 32, 39, 40].map(now => rows(0, 1, now)[2])
     == ["nowhere yet", "from Gate 3", "from Gate 3", "from Gate 3 via Alpha"]
-}
-
-test "the status says what a flight is waiting for" {
-  (hold, due) = each(
-    (phrases.Hold.position, "holding position"),
-    (phrases.Hold.short_of(:bravo), "holding short of Bravo"),
-    (phrases.Hold.give_way(otter, :bravo), "waiting for Otter 8"),
-  )
-
-  morning = Morning.new(Script {
-    flights: [
-      Flight { call_sign: heron, from: :gate_1, to: :runway },
-      Flight { call_sign: otter, from: :gate_2, to: :runway },
-    ],
-    calls: [
-      order(0, heron, taxi(:runway, [:charlie])),
-      order(10, otter, taxi(:runway, [:charlie])),
-      order(20, heron, [:hold(hold)]),
-    ],
-  })
-
-  expect [0, 1].map(flight => status(morning, flight, morning.last_second()))
-    == [due, "held up by Heron 421"]
 }

@@ -7,6 +7,7 @@ import ./draft { Draft }
 import ./game { Game }
 import ./palette
 import ./radio_view
+import ./status
 import ./transcript { Piece }
 import ./warning { Warning }
 import ./wrapping
@@ -28,7 +29,7 @@ pub fn flight_strips(game: Game) {
       wraps: false,
     )
 
-    status = comparison.status(morning, index, game.now)
+    status = status.of_flight(morning, index, game.now)
     if morning.has_arrived(index, game.now) {
       ui.label(" ✓ {status}", style: palette.success)
     } else if morning.moments[game.now].aircraft[index].phase is :nose_to_nose(_, _) {
@@ -140,7 +141,7 @@ pub fn verdict_desk(game: Game) {
   var stranded = List<Text>()
   for index, flight in game.scenario.script.flights {
     if game.morning().has_arrived(index, game.now) { continue }
-    stranded.push("{flight.call_sign} is {comparison.status(game.morning(), index, game.now)}.")
+    stranded.push("{flight.call_sign} is {status.of_flight(game.morning(), index, game.now)}.")
   }
 
   desk("That didn't do it", palette.alarm, desk_rows, () => ui.text(stranded.join(" ")))

@@ -2,7 +2,6 @@
 import codec
 import sha256
 import ./airport { Place }
-import ./comparison
 import ./correction { Correction, Refusal }
 import ./game { Game }
 import ./mishearing { Mishearing }
@@ -10,6 +9,7 @@ import ./mix_up { Kind }
 import ./morning { Morning, Script }
 import ./phrases
 import ./radio
+import ./status
 
 fn check_flights(number: Number, script: Script) {
   flights = script.flights[..]
@@ -47,16 +47,16 @@ fn check_delays(played: Morning) {
   for now, moment in played.moments {
     later = played.moments[min(now + 4, played.last_second())]
     for flight, aircraft in moment.aircraft {
-      (here, status) = (aircraft.position.cell, comparison.status(played, flight, now))
+      (here, shown) = (aircraft.position.cell, status.of_flight(played, flight, now))
       if aircraft.phase is :on_ground and aircraft.crew.next_cell(here) is some(next) {
         if moment.aircraft.first_where(other => other.is_at(next)) is some(ahead)
             and later.aircraft[flight].is_at(here) {
-          expect status == "held up by {ahead.crew.call_sign}"
+          expect shown == "held up by {ahead.crew.call_sign}"
         } else {
-          expect status == "taxiing"
+          expect shown == "taxiing"
         }
       } else {
-        expect not status.starts_with("held up") and status != "taxiing"
+        expect not shown.starts_with("held up") and shown != "taxiing"
       }
     }
   }

@@ -1,12 +1,12 @@
 // The rules in NOTES.md, tried on generated mornings that are far messier than the scenarios.
 import ./airport { Place, Taxiway }
-import ./comparison
 import ./correction { Correction, Refusal }
 import ./ground { Ground }
 import ./morning { Flight, Morning, Script }
 import ./phrases { CallSign, Hold, Instruction, Phrase }
 import ./radio { Fade, Span, Transmission }
 import ./scenarios
+import ./status
 import ./transcript
 
 // The first three sound alike.
@@ -253,8 +253,8 @@ fn check_correction(original: Morning, fix: Correction) -> Bool {
   // A status looks up to 4 s ahead, but none from before the call can see what the call does.
   for second in max(fix.start - 4, 0)..fix.start {
     for flight in 0..original.script.flights.size {
-      expect comparison.status(replayed, flight, second)
-        == comparison.status(original, flight, second)
+      expect status.of_flight(replayed, flight, second)
+        == status.of_flight(original, flight, second)
     }
   }
 

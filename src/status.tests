@@ -1,6 +1,43 @@
 // What a flight is said to be doing.
+import ./morning { Flight, Script }
+import ./phrases { CallSign, taxi }
 import ./player { Player, end, right, second_of, up }
+import ./radio { order }
+import ./scenarios
 import ./screens { clock_on, status_on, stranded_on }
+
+const heron = CallSign { airline: :heron, number: 421 }
+const otter = CallSign { airline: :otter, number: 8 }
+
+test "the status follows a flight through its morning" {
+  morning = Morning.new(scenarios.all[1].script)
+  expect [0, 45, 70, morning.last_second()].map(now => of_flight(morning, 2, now))
+    == ["landing", "waiting for a route", "taxiing", "parked at Gate 1"]
+  expect of_flight(morning, 0, 70) == "facing Petrel 305"
+}
+
+test "the status says what a flight is waiting for" {
+  (hold, due) = each(
+    (phrases.Hold.position, "holding position"),
+    (phrases.Hold.short_of(:bravo), "holding short of Bravo"),
+    (phrases.Hold.give_way(otter, :bravo), "waiting for Otter 8"),
+  )
+
+  morning = Morning.new(Script {
+    flights: [
+      Flight { call_sign: heron, from: :gate_1, to: :runway },
+      Flight { call_sign: otter, from: :gate_2, to: :runway },
+    ],
+    calls: [
+      order(0, heron, taxi(:runway, [:charlie])),
+      order(10, otter, taxi(:runway, [:charlie])),
+      order(20, heron, [:hold(hold)]),
+    ],
+  })
+
+  expect [0, 1].map(flight => of_flight(morning, flight, morning.last_second()))
+    == [due, "held up by Heron 421"]
+}
 
 test "in Morning 801, a crew that's holding position keeps still with another at its side" {
   var player = Player.in_morning(801)
