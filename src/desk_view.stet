@@ -29,13 +29,13 @@ pub fn flight_strips(game: Game) {
       wraps: false,
     )
 
-    status = status.of_flight(morning, index, game.now)
+    doing = status.of_flight(morning, index, game.now)
     if morning.has_arrived(index, game.now) {
-      ui.label(" ✓ {status}", style: palette.success)
+      ui.label(" ✓ {doing}", style: palette.success)
     } else if morning.moments[game.now].aircraft[index].phase is :nose_to_nose(_, _) {
-      ui.label(" ! {status}", style: palette.alarm)
+      ui.label(" ! {doing}", style: palette.alarm)
     } else {
-      ui.label("   {status}", style: palette.faint)
+      ui.label("   {doing}", style: palette.faint)
     }
   }
 }
@@ -129,7 +129,8 @@ pub fn explanation(refusal: Refusal) -> Text {
 }
 
 pub fn verdict_desk(game: Game) {
-  if game.morning().ends_well() {
+  morning = game.morning()
+  if morning.ends_well() {
     return desk(
       "Everyone got there",
       palette.success,
@@ -138,11 +139,9 @@ pub fn verdict_desk(game: Game) {
     )
   }
 
-  var stranded = List<Text>()
-  for index, flight in game.scenario.script.flights {
-    if game.morning().has_arrived(index, game.now) { continue }
-    stranded.push("{flight.call_sign} is {status.of_flight(game.morning(), index, game.now)}.")
-  }
+  sentences = morning.stranded().map(flight => {
+    "{morning.script.flights[flight].call_sign} is {status.of_flight(morning, flight, game.now)}."
+  })
 
-  desk("That didn't do it", palette.alarm, desk_rows, () => ui.text(stranded.join(" ")))
+  desk("That didn't do it", palette.alarm, desk_rows, () => ui.text(sentences.join(" ")))
 }

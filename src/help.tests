@@ -78,7 +78,7 @@ test "whatever was said before, a crew takes a similar call sign's route just wh
     calls: calls + [radio.order(30, twin, [:taxi_to(:runway)])],
   })
 
-  has_taken_it = played.moments[played.last_second()].aircraft[0].crew.plan.destination == :runway
+  has_taken_it = played.final_aircraft()[0].crew.plan.destination == :runway
   rule = similar_call_sign_rule()
   expect has_taken_it == conditions.all(((words, is_met)) => is_met or not rule.contains(words))
 }

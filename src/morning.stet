@@ -218,6 +218,9 @@ fn standoff_report(field: Ground, quiet: Size) -> Transmission? {
 
 pub fn Morning.last_second(self) -> Size { @moments.size - 1 }
 
+// The aircraft as the morning leaves them.
+pub fn Morning.final_aircraft(self) -> [Aircraft] { @moments[@last_second()].aircraft }
+
 pub fn Morning.busy_spans(self) -> List<Span> { @air.map(call => call.span()) }
 
 pub fn Morning.has_arrived(self, flight: Size, second: Size) -> Bool {
@@ -242,10 +245,20 @@ pub fn Morning.ends_well(self) -> Bool {
   true
 }
 
+// The flights that don't end up at their destinations.
+pub fn Morning.stranded(self) -> List<Size> {
+  var flights = List<Size>()
+  for flight in 0..@script.flights.size {
+    if not @has_arrived(flight, @last_second()) { flights.push(flight) }
+  }
+
+  flights
+}
+
 // The flights that end up facing another.
 pub fn Morning.nose_to_nose(self) -> List<Size> {
   var flights = List<Size>()
-  for index, aircraft in @moments[@last_second()].aircraft {
+  for index, aircraft in @final_aircraft() {
     if aircraft.phase is :nose_to_nose(_, _) { flights.push(index) }
   }
 

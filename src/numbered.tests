@@ -63,7 +63,7 @@ fn check_delays(played: Morning) {
 }
 
 fn stuck_in(played: Morning) -> List<(phrases.CallSign, airport.Cell)> {
-  played.moments[played.last_second()].aircraft
+  played.final_aircraft()
     .filter(aircraft => aircraft.phase is :nose_to_nose(_, _))
     .map(aircraft => (aircraft.crew.call_sign, aircraft.position.cell))
 }

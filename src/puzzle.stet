@@ -81,7 +81,7 @@ fn harmless_beside(edit rng: Rng, cause: MixUp, sound: Script, caused: Morning) 
 
 // Which flights end nose to nose, and where.
 fn standoff_in(played: Morning) -> List<(Size, Position)> {
-  ending = played.moments[played.last_second()].aircraft
+  ending = played.final_aircraft()
   played.nose_to_nose().map(flight => (flight, ending[flight].position))
 }
 

@@ -361,7 +361,7 @@ fn two_standoffs() -> Morning {
 
 test "the first standoff is the one that's reported, as soon as the last readback has ended" {
   morning = two_standoffs()
-  ending = morning.moments[morning.last_second()].aircraft
+  ending = morning.final_aircraft()
   expect ending[1].phase == :nose_to_nose(flights[3].call_sign, 28)
   expect ending[0].phase == :nose_to_nose(flights[2].call_sign, 72)
   expect transcript.lines(morning.air).last_items(2).map(line => (line.span.start, line.text()))
@@ -374,9 +374,7 @@ test "the first standoff is the one that's reported, as soon as the last readbac
 // A call in the gap between two reports would have pushed the first one later, changing the past.
 test "there's no gap to call in after a standoff has been reported" {
   morning = two_standoffs()
-  expect morning.moments[morning.last_second()].aircraft.all(
-    stuck => stuck.phase is :nose_to_nose(_, _)
-  )
+  expect morning.final_aircraft().all(stuck => stuck.phase is :nose_to_nose(_, _))
   lines = transcript.lines(morning.air)
   expect lines.find_where(line => line.text().contains("nose to nose")) == lines.size - 1
 }

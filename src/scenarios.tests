@@ -3,8 +3,7 @@ import ./transcript
 
 test "left alone, each morning ends with just two aircraft nose to nose" {
   original = Morning.new(all[each(0..all.size)].script)
-  ending = original.moments[original.last_second()]
-  expect ending.aircraft.count(aircraft => aircraft.phase is :nose_to_nose(_, _)) == 2
+  expect original.final_aircraft().count(aircraft => aircraft.phase is :nose_to_nose(_, _)) == 2
   expect not original.ends_well()
 }
 

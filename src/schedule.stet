@@ -44,8 +44,8 @@ pub fn draw(edit rng: Rng, journeys: [Journey], call_signs: [CallSign]) -> Morni
 
   // It's quicker to start again than to untangle more than two.
   var stuck = played.nose_to_nose()
-  if stuck.size != 2 or stranded(played) > 2 { return none }
-  ending = played.moments[played.last_second()].aircraft
+  if stuck.size != 2 or played.stranded().size > 2 { return none }
+  ending = played.final_aircraft()
   met_on = airport.taxiways_along(stuck.map(flight => ending[flight].position.cell)).first()
   for _ in 0..patience {
     rng.shuffle(edit stuck)
@@ -54,15 +54,6 @@ pub fn draw(edit rng: Rng, journeys: [Journey], call_signs: [CallSign]) -> Morni
   }
 
   none
-}
-
-fn stranded(played: Morning) -> Size {
-  var count = 0
-  for flight in 0..played.script.flights.size {
-    if not played.has_arrived(flight, played.last_second()) { count += 1 }
-  }
-
-  count
 }
 
 // Each crew asks to taxi, and gets a route at once, or after it has stood by for a while.
