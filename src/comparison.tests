@@ -1,9 +1,7 @@
 import ./morning { Flight, Script }
-import ./phrases { taxi }
 import ./radio { order }
+import ./samples { heron, twin }
 import ./scenarios
-
-const heron = CallSign { airline: :heron, number: 421 }
 
 fn recording(scenario: Size) -> Morning { Morning.new(scenarios.all[scenario].script) }
 
@@ -40,7 +38,6 @@ test "a new route takes the place of the last, though the crew never heard it" {
 }
 
 test "the readback is the crew's latest, even if that answers someone else's order" {
-  twin = CallSign { ..heron, number: 412 }
   morning = Morning.new(Script {
     flights: [Flight { call_sign: heron, from: :gate_1, to: :cargo }],
     calls: [

@@ -1,6 +1,5 @@
 import ./morning { Flight }
-
-const heron = CallSign { airline: :heron, number: 421 }
+import ./samples { heron }
 
 // Seconds 10 to 17 are free. The spans are out of order, and two of them overlap.
 const busy = [

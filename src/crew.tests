@@ -1,6 +1,4 @@
-const heron = CallSign { airline: :heron, number: 421 }
-const twin = CallSign { airline: :heron, number: 412 }
-const otter = CallSign { airline: :otter, number: 8 }
+import ./samples { heron, otter, twin }
 
 fn Crew.is_told(edit self, called: CallSign, instructions: [Instruction]) -> Reply? {
   var heard: List<Phrase> = [:call_sign(called)]

@@ -1,5 +1,5 @@
 import ./player { Player, backspace, end, enter, home, left, right, up }
-import ./scenarios
+import ./samples { each_of_six }
 import ./screens { desk_between, draft_on, ordered_on, read_back_on, strip_row, transcript_height }
 
 // Whether `shown` is the start and the end of `whole`, with a mark for the words in between.
@@ -60,7 +60,7 @@ test "the desk shows a long readback's call sign, and the transcript stays where
 }
 
 test "all through the six mornings, mended or not, the desk shows whole orders and readbacks" {
-  scenario = scenarios.all[each(0..scenarios.all.size)]
+  scenario = each_of_six()
   var player = Player.in_scenario(scenario.title)
   if each(false, true) { player.send_solution() }
   player.check_desk(each(0..scenario.script.flights.size))

@@ -1,5 +1,4 @@
-const heron = CallSign { airline: :heron, number: 421 }
-const otter = CallSign { airline: :otter, number: 8 }
+import ./samples { heron, otter }
 
 // Returns none if one of the keys isn't on offer.
 fn typed(keys: Str) -> Draft? {

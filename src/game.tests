@@ -1,6 +1,6 @@
 import ./morning { Flight, Script }
-import ./numbered
 import ./radio
+import ./samples { each_of_nine, heron }
 
 // The game once these keys have been sent at that second, or none if the call is refused.
 fn typed_at(take game: Game, second: Int, keys: Str) -> Game? {
@@ -43,11 +43,7 @@ fn check_nudges(scenario: Scenario, keys: Str) -> List<Int> {
 }
 
 test "at every second, a nudged call is the same as one typed there, or stays if that's refused" {
-  scenario = if each(false, true) {
-    numbered.scenario(each(1, 417, 600))
-  } else {
-    scenarios.all[each(0..scenarios.all.size)]
-  }
+  scenario = each_of_nine()
 
   // Two Herons has no gap for the longer two.
   expect not check_nudges(scenario, "2p").is_empty()
@@ -58,7 +54,6 @@ test "at every second, a nudged call is the same as one typed there, or stays if
 
 // Its one crew says nothing until 2:00.
 fn late_request() -> Scenario {
-  heron = CallSign { airline: :heron, number: 421 }
   script = Script {
     flights: [Flight { call_sign: heron, from: :gate_1, to: :runway }],
     calls: [radio.request(120, heron, "Gate 1")],

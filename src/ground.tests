@@ -1,8 +1,6 @@
 import ./airport { cell }
 import ./phrases { Instruction, taxi }
-
-const heron = CallSign { airline: :heron, number: 421 }
-const otter = CallSign { airline: :otter, number: 8 }
+import ./samples { heron, otter, twin }
 
 fn two_aircraft(herons: Place, otters: Place) -> Ground {
   var ground = Ground.new()
@@ -154,7 +152,7 @@ test "a crew is on the frequency from its landing until it reaches the runway" {
 
 test "a crew that gives way lets a similar call sign go by, and keeps waiting" {
   var ground = two_aircraft(:gate_1, :gate_3)
-  ground.tell(1, taxi(:gate_2, []) + [:hold(:give_way(CallSign { ..heron, number: 412 }, :alpha))])
+  ground.tell(1, taxi(:gate_2, []) + [:hold(:give_way(twin, :alpha))])
   ground.tell(0, taxi(:cargo, []))
   ground.run_for(200)
   expect ground.cells() == [Place.cargo.cell, cell(14, 1)]

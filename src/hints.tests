@@ -1,6 +1,6 @@
 // The hints, and the findings that a player gets by following them.
 import ./player { Player, end, enter, escape, second_of, up }
-import ./scenarios
+import ./samples { each_of_six }
 import ./screens { answer_on, findings_on, selected_row, transcript_on }
 
 // Whether each of First Light's three hints is showing.
@@ -31,7 +31,7 @@ test "h works only in the recording, and the hints start again when the morning 
 }
 
 test "in every morning, a player who does just what the third hint says wins" {
-  scenario = scenarios.all[each(0..scenarios.all.size)]
+  scenario = each_of_six()
   var player = Player.in_scenario(scenario.title)
   (time, words) = answer_on(player.read_all_hints())
   expect second_of(time) == scenario.solution.start

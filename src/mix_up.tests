@@ -1,9 +1,7 @@
 import ./morning { Flight }
 import ./phrases { taxi }
 import ./radio { order, request, stand_by }
-
-const heron = CallSign { airline: :heron, number: 421 }
-const otter = CallSign { airline: :otter, number: 8 }
+import ./samples { heron, otter, transcript_of }
 
 // Otter 8 waits while Heron 421 gets its route, and is later told to give way.
 fn sound() -> Script {
@@ -21,10 +19,6 @@ fn sound() -> Script {
       order(42, otter, [:hold(:give_way(heron, :delta))]),
     ],
   }
-}
-
-fn transcript_of(script: Script) -> Text {
-  transcript.lines(Morning.new(script).air).map(line => line.text()).join("\n")
 }
 
 test "each kind of mix-up leaves its clue, and is told as it happened" {

@@ -1,8 +1,6 @@
 import ./phrases { taxi }
 import ./radio { order }
-
-const heron = CallSign { airline: :heron, number: 421 }
-const twin = CallSign { airline: :heron, number: 412 }
+import ./samples { cough, heron, twin }
 
 // Two flights swap ends of the field, and the tower keeps them apart. "Delta" is said at second 4.
 fn swap_ends() -> Script {
@@ -30,7 +28,7 @@ test "one lost word leaves two aircraft nose to nose, which one of them reports"
   if each(true, false) {
     script.fades.push(Fade { crew: heron, span: Span { start: 4, end: 5 } })
   } else {
-    script.calls.push(Transmission { start: 4, speaker: :vehicle, phrases: [:remark("ahem")] })
+    script.calls.push(cough(4))
   }
 
   morning = Morning.new(script)

@@ -1,12 +1,7 @@
-const heron = CallSign { airline: :heron, number: 421 }
-const otter = CallSign { airline: :otter, number: 8 }
+import ./samples { cough, heron, otter }
 
 // The call sign takes seconds 10 and 11, the destination 12 and 13, Alpha 14 and Delta 15.
 fn taxi_order() -> Transmission { order(10, heron, phrases.taxi(:runway, [:alpha, :delta])) }
-
-fn cough(start: Size) -> Transmission {
-  Transmission { start, speaker: :vehicle, phrases: [:remark("ahem")] }
-}
 
 test "a call is heard in full if others only touch its ends" {
   expect taxi_order().span() == Span { start: 10, end: 16 }

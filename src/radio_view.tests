@@ -1,4 +1,5 @@
 import ./player { Player, down, right, up }
+import ./samples { cough, each_of_six }
 import ./scenarios { Scenario }
 import ./screens { clock_on, strip_on, transcript_on }
 
@@ -21,21 +22,21 @@ fn each_short_call(scenario: Scenario) -> Text {
   "{each(1..=scenario.script.flights.size)}{each("p", "c")}"
 }
 
-fn strip_of(game: Game) -> Text {
+fn drawn_strip(game: Game) -> Text {
   var frame = Frame.new((80, 1))
   draw_strip(edit frame, game)
   frame.text().trim()
 }
 
 // The frame has room for every line, on a row of its own.
-fn transcript_of(game: Game) -> List<Text> {
+fn drawn_transcript(game: Game) -> List<Text> {
   var frame = Frame.new((100, 40))
   draw_transcript(edit frame, game)
   frame.text().lines().filter(row => not row.is_blank()).map(row => "{row}")
 }
 
 test "a replay shows just the calls that have begun, and the quiets between those" {
-  scenario = scenarios.all[each(0..scenarios.all.size)]
+  scenario = each_of_six()
   var game = replay_of(scenario, each_short_call(scenario))
   for now in 0..=game.morning().last_second() {
     game.go_to(now)
@@ -47,24 +48,20 @@ test "a replay shows just the calls that have begun, and the quiets between thos
       due.push((transcript.clock(call.start), false))
     }
 
-    shown = transcript_of(game).map(row => {
+    shown = drawn_transcript(game).map(row => {
       ("{row.trim_prefix("►").trim_start().cut(' ').0}", row.contains("quiet for"))
     })
 
     expect shown == due
-    expect strip_of(game).ends_with("┃")
+    expect drawn_strip(game).ends_with("┃")
   }
 }
 
 // A late word from the truck makes the morning last longer, and puts off any standoff's report.
 test "a replay's radio looks the same, whatever is still to come" {
-  scenario = scenarios.all[each(0..scenarios.all.size)]
+  scenario = each_of_six()
   var longer = copy scenario
-  longer.script.calls.push(Transmission {
-    start: 300,
-    speaker: :vehicle,
-    phrases: [:remark("bye")],
-  })
+  longer.script.calls.push(cough(300))
 
   keys = each_short_call(scenario)
   var game = replay_of(scenario, keys), other = replay_of(longer, keys)
@@ -76,8 +73,8 @@ test "a replay's radio looks the same, whatever is still to come" {
 
     game.go_to(now)
     other.go_to(now)
-    expect strip_of(game) == strip_of(other)
-    expect transcript_of(game) == transcript_of(other)
+    expect drawn_strip(game) == drawn_strip(other)
+    expect drawn_transcript(game) == drawn_transcript(other)
   }
 }
 
@@ -121,7 +118,7 @@ test "a replay that loses has scrolled as far as one that wins, and neither list
 }
 
 test "in a replay, the arrows stop at every transmission and nowhere else" {
-  scenario = scenarios.all[each(0..scenarios.all.size)]
+  scenario = each_of_six()
   var game = replay_of(scenario, each_short_call(scenario))
   starts = game.morning().air.map(call => call.start)
   for now in 0..=game.morning().last_second() {

@@ -5,14 +5,14 @@ import ./ground { Ground }
 import ./morning { Flight, Morning, Script }
 import ./phrases { CallSign, Hold, Instruction, Phrase }
 import ./radio { Fade, Span, Transmission }
-import ./scenarios
+import ./samples { cough, each_of_six, heron, twin }
 import ./status
 import ./transcript
 
 // The first three sound alike.
 const flights = [
-  Flight { call_sign: CallSign { airline: :heron, number: 421 }, from: :gate_1, to: :runway },
-  Flight { call_sign: CallSign { airline: :heron, number: 412 }, from: :cargo, to: :runway },
+  Flight { call_sign: heron, from: :gate_1, to: :runway },
+  Flight { call_sign: twin, from: :cargo, to: :runway },
   Flight {
     call_sign: CallSign { airline: :otter, number: 421 },
     from: :mid_exit,
@@ -65,8 +65,7 @@ fn morning_of(events: [(Seconds, Event)]) -> Morning {
         crew: flights[who].call_sign,
         span: Span { start, end: start + 1 },
       })
-      :chatter =>
-        script.calls.push(Transmission { start, speaker: :vehicle, phrases: [:remark("ahem")] })
+      :chatter => script.calls.push(cough(start))
     }
   }
 
@@ -332,7 +331,7 @@ fn short_calls(traffic: [Flight]) -> List<List<Instruction>> {
 }
 
 test "in the six mornings, that holds for every short call, and no other crew mistakes one" {
-  script = scenarios.all[each(0..scenarios.all.size)].script
+  script = each_of_six().script
   to = script.flights[each(0..script.flights.size)].call_sign
   original = Morning.new(script)
   for instructions in short_calls(script.flights) {

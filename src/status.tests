@@ -3,11 +3,9 @@ import ./morning { Flight, Script }
 import ./phrases { CallSign, taxi }
 import ./player { Player, end, right, second_of, up }
 import ./radio { order }
+import ./samples { heron, otter }
 import ./scenarios
 import ./screens { clock_on, status_on, stranded_on }
-
-const heron = CallSign { airline: :heron, number: 421 }
-const otter = CallSign { airline: :otter, number: 8 }
 
 test "the status follows a flight through its morning" {
   morning = Morning.new(scenarios.all[1].script)

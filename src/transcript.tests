@@ -1,8 +1,6 @@
 import ./phrases { taxi }
 import ./radio { order }
-
-const heron = CallSign { airline: :heron, number: 421 }
-const otter = CallSign { airline: :otter, number: 8 }
+import ./samples { heron, otter }
 
 fn printed(air: [Transmission]) -> List<Text> {
   lines(air).map(line => "{clock(line.span.start)} {line.voice()} {line.text()}")

@@ -1,9 +1,8 @@
 // A draft's warnings, and what comes of sending the call anyway.
 import ./ground { Aircraft }
-import ./numbered
 import ./player { Player, backspace, end, enter, escape, second_of }
 import ./radio
-import ./scenarios
+import ./samples { cough, each_of_nine, each_of_six, heron, otter }
 import ./screens {
   clock_on, dots_on, my_calls_on, read_back_on, status_on, stranded_on, transcript_on,
 }
@@ -60,7 +59,7 @@ test "a crew that has reached the runway doesn't answer, as the draft warns" {
 }
 
 test "a draft warns that a crew is off the frequency just when it won't answer" {
-  original = Morning.new(scenarios.all[each(0..scenarios.all.size)].script)
+  original = Morning.new(each_of_six().script)
   to = original.script.flights[each(0..original.script.flights.size)].call_sign
   given = each(phrases.Instruction.resume, phrases.Instruction.taxi_to(:cargo))
   for start in 0..=original.last_second() {
@@ -77,17 +76,13 @@ test "a draft warns that a crew is off the frequency just when it won't answer" 
 // The landing is at 0:20. The departure is at 0:56, the soonest that any flight can reach the
 // runway.
 test "the warning goes by both the first and the last second of the call" {
-  arrival = phrases.CallSign { airline: :heron, number: 421 }
-  departure = phrases.CallSign { airline: :otter, number: 8 }
+  (arrival, departure) = (heron, otter)
   script = morning.Script {
     flights: [
       morning.Flight { call_sign: arrival, from: :east_exit, to: :gate_1, appears_at: 20 },
       morning.Flight { call_sign: departure, from: :gate_1, to: :runway },
     ],
-    calls: [
-      radio.order(0, departure, [:taxi_to(:runway)]),
-      radio.Transmission { start: 90, speaker: :vehicle, phrases: [:remark("ahem")] },
-    ],
+    calls: [radio.order(0, departure, [:taxi_to(:runway)]), cough(90)],
   }
 
   original = Morning.new(script)
@@ -146,12 +141,7 @@ test "a draft of give way warns once the route won't join that taxiway" {
 }
 
 test "a draft warns of a hold just when it would never stop the crew" {
-  scenario = if each(false, true) {
-    numbered.scenario(each(1, 417, 600))
-  } else {
-    scenarios.all[each(0..scenarios.all.size)]
-  }
-
+  scenario = each_of_nine()
   original = Morning.new(scenario.script)
   flights = original.script.flights[..]
   for flight, called in flights {
