@@ -1,16 +1,16 @@
+import ./game { Game }
 import ./samples { heron, otter }
+import ./scenarios
+import ./spelling { drafted_at }
 
-// Returns none if one of the keys isn't on offer.
-fn typed(keys: Str) -> Draft? {
-  var draft = Draft.crew
-  for key in keys.chars {
-    draft = (try draft.choices([heron, otter]).first_where(choice => choice.key == key)).next
-  }
-
+// The draft in First Light's gap, or none if one of the keys isn't on offer.
+fn draft_of(keys: Str) -> Draft? {
+  game = try drafted_at(Game.new(scenarios.all[0]), 36, keys)
+  :drafting(draft, _) = game.mode else panic("there's no draft")
   draft
 }
 
-fn words_of(keys: Str) -> Text { (typed(keys) else panic("a key isn't on offer")).words() }
+fn words_of(keys: Str) -> Text { (draft_of(keys) else panic("a key isn't on offer")).words() }
 
 test "each kind of call takes a few keys" {
   expect words_of("2tracb") == "Otter 8, taxi to Runway 9 via Alpha, Charlie, Bravo"
@@ -22,11 +22,11 @@ test "each kind of call takes a few keys" {
 }
 
 test "a crew can't give way to itself, and a taxiway can't follow itself" {
-  expect typed(each("1g1", "1traa", "3")) is none
+  expect draft_of(each("1g1", "1traa", "3")) is none
 }
 
 test "half a call isn't a correction" {
-  draft = typed(each("", "1", "1t", "1s", "1g", "1g2")) else panic("a key isn't on offer")
+  draft = draft_of(each("", "1", "1t", "1s", "1g", "1g2")) else panic("a key isn't on offer")
   expect draft.correction(0) is none and draft.words().ends_with("…")
 }
 

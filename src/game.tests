@@ -1,19 +1,7 @@
 import ./morning { Flight, Script }
 import ./radio
 import ./samples { each_of_nine, heron }
-
-// The game once these keys have been sent at that second, or none if the call is refused.
-fn typed_at(take game: Game, second: Int, keys: Str) -> Game? {
-  if second < 0 { return none }
-  game.go_to(second)
-  game.begin_call() catch Refusal(_) { return none }
-  for key in keys.chars {
-    game.choose(game.choices().first_where(choice => choice.key == key) else panic("no such key"))
-  }
-
-  game.send_call()
-  if game.mode is :replaying(_, _) { game } else { none }
-}
+import ./spelling { sent_at }
 
 // Sends the call at every second, and nudges it each way, from a pause and from the verdict.
 // Returns the seconds at which it could be sent.
@@ -21,14 +9,14 @@ fn check_nudges(scenario: Scenario, keys: Str) -> List<Int> {
   recording = Game.new(scenario)
   var seconds = List<Int>()
   for second in 0..=recording.morning().last_second() {
-    var sent = typed_at(recording, second, keys) else continue
+    var sent = sent_at(recording, second, keys) else continue
     seconds.push(second)
     for (nudge, wanted) in [(Nudge.earlier, second - 1), (Nudge.later, second + 1)] {
       for clock in [second + 2, sent.morning().last_second()] {
         sent.go_to(clock)
         var moved = copy sent
         moved.nudge_call(nudge)
-        var typed = typed_at(recording, wanted, keys) else {
+        var typed = sent_at(recording, wanted, keys) else {
           expect moved == sent
           continue
         }
@@ -67,7 +55,7 @@ test "a call can be nudged to the morning's first second, and no further" {
 }
 
 test "a crew that my call has sent to the runway early still makes its request" {
-  game = typed_at(Game.new(late_request()), 0, "1tr") else panic("the call was refused")
+  game = sent_at(Game.new(late_request()), 0, "1tr") else panic("the call was refused")
   expect game.morning().moments[120].aircraft[0].phase is :departed(_)
   expect game.morning().air.last() == game.scenario.script.calls[0]
 }

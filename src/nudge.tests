@@ -1,4 +1,4 @@
-// Moving a replay's call with [ and ].
+// Moving a replay's call with [ and ]. game.tests tries that at every second, with no screen.
 import ./player { Player, backspace, down, end, enter, escape, home, right, up }
 import ./screens { clock_on, key_bar_on, my_calls_on, numbered_row_of, selected_row }
 

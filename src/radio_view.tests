@@ -2,19 +2,11 @@ import ./player { Player, down, right, up }
 import ./samples { cough, each_of_six }
 import ./scenarios { Scenario }
 import ./screens { clock_on, strip_on, transcript_on }
+import ./spelling { sent_at }
 
 // The replay of the call that these keys spell, at the second of the scenario's solution.
 fn replay_of(scenario: Scenario, keys: Str) -> Game {
-  var game = Game.new(scenario)
-  game.go_to(scenario.solution.start)
-  game.begin_call() catch _ { panic("the solution isn't in a gap") }
-  for key in keys.chars {
-    game.choose(game.choices().first_where(choice => choice.key == key) else panic("no such key"))
-  }
-
-  game.send_call()
-  expect game.mode is :replaying(_, _)
-  game
+  sent_at(Game.new(scenario), scenario.solution.start, keys) else panic("the call was refused")
 }
 
 // Tells any one of the crews to hold position, or to continue. Some of those calls win.
