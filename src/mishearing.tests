@@ -58,15 +58,13 @@ pub fn Mishearing.undone_in(self, take script: Script) -> Morning {
   Morning.new(script)
 }
 
-// Whether the tower's line at this second is followed by just one clear readback of all its words.
-pub fn looks_clean(played: Morning, second: Int) -> Bool {
-  lines = transcript.lines(played.air)
-  order = lines.first_where(line => line.span.start == second and line.voice() == "TOWER")
-    else panic("the tower says nothing then")
+// Whether a reader of the transcript would see nothing wrong: the only answer to the tower's call
+// repeats it word for word, with the right call sign. An answer counts even if it's 2 s late, since
+// that's when a crew answers someone else's call.
+pub fn looks_clean(lines: [transcript.Line], call: Transmission) -> Bool {
+  order = lines.first_where(line => line.span == call.span() and line.voice() == "TOWER")
+    else panic("a call is missing from the transcript")
   (call_sign, some(words)) = order.text().cut_text(", ") else return false
-  answers = lines.filter(line => {
-    line.voice() == "pilot" and order.span.end <= line.span.start <= order.span.end + 2
-  })
-
+  answers = lines.filter(line => line.voice() == "pilot" and 0 <= line.span.start - call.end() <= 2)
   answers.map(line => line.text()) == ["{words}, {call_sign}"]
 }

@@ -89,12 +89,13 @@ fn check_mishearings(number: Number, original: Morning) -> Mishearing {
   }
 
   // Each leaves a clue, and nothing else looks like one.
+  lines = transcript.lines(original.air)
   for order in original.script.calls.filter(call => call.as_order() is not none) {
     is_misheard = all.any(one => one.order == order)
-    expect mishearing.looks_clean(original, order.start) == not is_misheard
+    expect mishearing.looks_clean(lines, order) == not is_misheard
   }
 
-  for line in transcript.lines(original.air) {
+  for line in lines {
     if line.pieces.any(piece => piece.is_stepped_on) {
       expect all.any(one => -1 <= line.span.start - one.order.start <= one.order.seconds() + 2)
     }

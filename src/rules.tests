@@ -2,6 +2,7 @@
 import ./airport { Place, Taxiway }
 import ./correction { Correction, Refusal }
 import ./ground { Ground }
+import ./mishearing { looks_clean }
 import ./morning { Flight, Morning, Script }
 import ./phrases { CallSign, Hold, Instruction, Phrase }
 import ./radio { Fade, Span, Transmission }
@@ -127,16 +128,6 @@ test "crews act on what the recording let through, and on nothing else" (
   expect morning.air[..said.size] == said.sorted_by(call => call.start)
 }
 
-// Whether a reader of the transcript would see nothing wrong: the only answer to the call repeats
-// it word for word, with the right call sign.
-fn looks_clean(lines: [transcript.Line], call: Transmission) -> Bool {
-  order = lines.first_where(line => line.span == call.span() and line.voice() == "TOWER")
-    else panic("a call is missing from the transcript")
-  (call_sign, some(words)) = order.text().cut_text(", ") else return false
-  answers = lines.filter(line => line.span.start == call.end() and line.voice() == "pilot")
-  answers.map(line => line.text()) == ["{words}, {call_sign}"]
-}
-
 // Whether, as the call ended, the crew that it was for took all of it up, and no other crew any.
 fn was_understood(morning: Morning, call: Transmission) -> Bool {
   for index, aircraft in morning.moments[call.end()].aircraft {
@@ -182,6 +173,7 @@ test "an order that nothing disturbs is understood, and looks it" (who: Who, pla
   morning = morning_of([(20, :tower(who, :taxi(place, none, none, :bravo)))])
   expect was_understood(morning, morning.air[0])
   expect looks_clean(transcript.lines(morning.air), morning.air[0])
+  expect morning.air[1].start == morning.air[0].end()
 }
 
 test "aircraft stay on the pavement, and never reverse, jump or swap" (
