@@ -31,7 +31,17 @@ pub spec fn Correction.is_only_change(self, script: Script, replayed: Script) ->
 
 // The morning with the correction in it. Fails with a Refusal if it doesn't fit.
 pub fn replay(original: Morning, correction: Correction) -> Morning {
+  // The rule: a call is replayed just when it fits, and the recording's last call is still to come.
+  spec is_in_gap =
+    correction.fits(original.air) and original.air.any(other => correction.start < other.start)
+  claim if succeeds {
+    is_in_gap and correction.is_only_change(original.script, result.script)
+  }
+
+  claim if is_in_gap { succeeds }
+
   // Neither the call nor the time that's left for its readback overlaps anything on the recording.
+  // This says so without `fits`, to guard against a slip in that, on which Game's claims rest too.
   claim if succeeds {
     every other in original.air {
       not other.span().overlaps(Span {
@@ -40,15 +50,6 @@ pub fn replay(original: Morning, correction: Correction) -> Morning {
       })
     }
   }
-
-  // A call is replayed just when it fits, and the recording's last call is still to come.
-  spec is_in_gap =
-    correction.fits(original.air) and original.air.any(other => correction.start < other.start)
-  claim if succeeds {
-    is_in_gap and correction.is_only_change(original.script, result.script)
-  }
-
-  claim if is_in_gap { succeeds }
 
   prove every other in original.air { radio.is_on_air(other, other.start) }
 

@@ -25,7 +25,7 @@ pub fn Crew.request_taxi(edit self) { @is_expecting_route = @plan.destination is
 
 pub spec data Reaction { reply: Reply?, crew: Crew }
 
-// What NOTES.md asks of a crew that has heard this much of a call: its answer, and its new state.
+// What the rules ask of a crew that has heard this much of a call: its answer, and its new state.
 pub spec fn Crew.reaction_to(self, heard: [Phrase], at: Position) -> Reaction {
   given = phrases.instructions_in(heard)
   (destination, via) = (phrases.destination_in(given), phrases.taxiways_in(given))
@@ -63,7 +63,11 @@ pub proof fn true_readback_means_true_plan(
 
 // Acts on what was heard of one call from the tower. Returns none if the crew doesn't answer.
 pub fn Crew.hear(edit self, heard: [Phrase], at: Position) -> Reply? {
+  // The rule: the crew does just what `reaction_to` says.
   claim Reaction { reply: result, crew: self } == (old self).reaction_to(heard, at)
+
+  // The other claims follow from that. They're kept to guard against a slip in `reaction_to`, which
+  // is as intricate as the code, so each rules out one harm without using it.
 
   // A crew never changes its plan without reading back just the instructions that it heard.
   claim if result is some(:readback(said)) {
@@ -79,7 +83,8 @@ pub fn Crew.hear(edit self, heard: [Phrase], at: Position) -> Reply? {
     heard.has(:instruction(:hold(hold)))
   }
 
-  // Any new route goes where it heard, by the taxiways that it heard.
+  // Any new route goes where it heard, by the taxiways that it heard. This adds what makes a route
+  // right, where the rule says only that it's the one that `airport.route` finds.
   claim @plan.route == old @plan.route
     or (@plan.destination is some(place)
       and heard.has(:instruction(:taxi_to(place)))

@@ -73,13 +73,7 @@ pub fn separator_before(words: Str) -> Text {
 }
 
 pub fn instructions_in(phrases: [Phrase]) -> List<Instruction> {
-  // Crews' readbacks are made of this, so it must neither add an instruction nor lose one.
-  claim every given in result { phrases.has(:instruction(given)) }
-  claim every phrase in phrases {
-    if phrase is :instruction(given) { result.has(given) }
-  }
-
-  // Nor may it repeat one, or change their order.
+  // Crews' readbacks are made of this, so it mustn't add, lose, repeat or reorder an instruction.
   claim result.map(given => Phrase.instruction(given))
     == phrases.filter(phrase => phrase is :instruction(_))
 

@@ -166,10 +166,7 @@ pub fn heard_by(
   index: Size,
   fades: [Fade],
 ) -> List<Phrase> {
-  // The radio loses phrases, but never makes one up.
-  claim every phrase in result { air[index].phrases.has(phrase) }
-
-  // It loses just those that were talked over or faded, and keeps the rest in order.
+  // The radio loses just the phrases that were talked over or faded, and keeps the rest in order.
   claim result == what_gets_through(listener, air, index, fades)
 
   var heard = List<Phrase>()
