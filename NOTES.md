@@ -1,103 +1,88 @@
 # Notes
 
-## Open questions
-None.
-
 ## Rules that must always hold
 1. A crew acts only on what it heard.
-2. Every misunderstanding leaves a clue in the transcript.
-3. My call goes out only if it fits a free gap on the radio, and I get only one.
-4. My call changes nothing that happened before it.
-5. Every scenario ends nose to nose if I do nothing, and has a call that gets every aircraft to its
-   destination.
-6. Aircraft stay on the pavement, and never reverse, jump or pass through each other.
-7. A replay's transcript and radio strip show nothing that's still to come, beyond the rest of a
-   transmission that has begun.
-8. A readback on the desk always shows how it ends, and my draft always shows what I last typed.
-9. A number always gives the same morning, with the same transcript, moves, hints and findings, on
+2. Every morning, written or numbered, ends nose to nose if I do nothing, and is won by typing what
+   its third hint says. Every misunderstanding leaves a clue in the transcript.
+3. What the hints and findings say is true of that morning.
+4. A number always gives the same morning, with the same transcript, moves, hints and findings, on
    any machine, whatever I played before.
-10. Each of the 999 numbered mornings ends nose to nose if I do nothing, leaves a clue in the
-    transcript, and is won by typing what its third hint says.
-11. What the hints and findings say is true of that morning.
-12. Moving my call never changes its crew or its words.
-13. A moved call gives the same replay and verdict as the same call typed at that second.
-14. A crew that's holding position neither moves nor turns.
-15. An aircraft that's shown as "held up" doesn't make its next move.
+5. My call goes out only if it fits a free gap on the radio, and I get only one.
+6. My call changes nothing that happened before it.
+7. A nudged call keeps its crew and its words, and gives the same replay and verdict as if I had
+   typed it at that second.
+8. Aircraft stay on the pavement, and never reverse, jump or pass through each other.
+9. A crew that's holding position neither moves nor turns.
+10. An aircraft that's shown as "held up" doesn't make its next move.
+11. A replay's transcript and radio strip show nothing that's still to come, beyond the rest of a
+    transmission that has begun.
+12. A readback on the desk always shows how it ends, and my draft always shows what I last typed.
 
 ## Other rules
+These are the ones that neither SPEC.md nor README.md gives.
+
+### The radio and the crews
 - A phrase is heard whole or not at all. An overlap takes it from everyone. A fade takes it from one
   crew, and shows only in that crew's answer, or in its silence.
-- The transcript has all of the tower's words, but only noise for anyone else's that were talked
-  over. It doesn't say which pilot is speaking. It lists gaps of 6 s or more.
-- The readback must fit the gap too, since one that stepped on the next call would start a new
-  misunderstanding.
 - A crew that has asked to taxi, and has no route yet, takes a route that's meant for a call sign
   with the same digits. It answers 2 s late. Your call can be mistaken too, and that second readback
   needn't fit the gap, and can talk over the first.
 - A crew acts as the call ends. It says "say again" if it heard just its call sign, or taxiways with
   no destination, and "unable" if it can't follow the route. It then keeps its old plan.
 - Of the routes that take the taxiways it heard in order, a crew picks the one with the fewest
-  taxiways, and then the shortest.
-- A crew has one hold at a time, so a new one replaces the old. A new route ends any hold.
-- A route may not cross itself, so a crew says "unable" to a full lap of the field.
-- A crew that's giving way goes on once that traffic is on the junction ahead. If the traffic has
-  already passed, or goes another way, it waits for good.
-- A draft of "hold short" or "give way" warns if the crew has no route, or if its route, from where
-  it is as the call ends, doesn't come onto that taxiway from off it. Any other warning comes first.
-  You can still send the call, and the crew reads it back.
-- Aircraft move one cell every 4 s, and queue behind each other. Two that are nose to nose stay so,
-  though their crews still read orders back.
-- Two aircraft that face each other aren't nose to nose if one is waiting to turn away.
-- An aircraft that comes up to the side of one that's holding position is held up there. The two
-  become nose to nose only if the hold ends with each still bound for the other's spot. One that
-  comes up to its nose doesn't wait for that: they're stuck if each is bound for the other's spot.
-- An aircraft whose next spot is taken is "held up", unless it does move at the clock's next
-  multiple of 4 s. Then it's "taxiing".
-- A crew isn't on the frequency before it has landed, or after it has reached the runway. It ignores
-  a call unless it's on the frequency from the start of the call to its end.
+  taxiways, and then the shortest. A route may not cross itself, so a crew says "unable" to a full
+  lap of the field.
+- A crew that's giving way waits for good if that traffic has already passed, or goes another way.
+
+### The ground
+- Aircraft move one cell every 4 s, and queue behind each other. One whose next spot is taken is
+  "held up", unless it does move at the clock's next multiple of 4 s. Then it's "taxiing".
+- Two aircraft become nose to nose when one comes up to the other, and each is bound for the other's
+  spot. So two that face each other aren't nose to nose if one is waiting to turn away. An aircraft
+  that's holding position can be met like that only at its nose. One that comes up to its side is
+  held up there, and they become nose to nose only if the hold ends with each still bound for the
+  other's spot. Crews that are nose to nose still read orders back. Only the first such standoff is
+  reported, once the tower has finished, and no call can come after that.
 - A takeoff doesn't wait for a landing. The map shows a landing only while no other aircraft is on
   the runway.
-- Only the first standoff is reported, once the tower has finished. No call can come after that.
-- In a replay the tower says just what it said before, at the same times, and the crews make the
-  same requests. Only their answers and their moves change. So a crew still asks to taxi after your
-  call has given it a route, even if it has left the gate that it names, or reached the runway.
-- A replay lists a quiet only once the call that ends it has begun, and ↑ and ↓ skip its quiets. Its
-  radio strip scrolls as if it would never end. A transmission is listed whole as it begins, with
-  the brackets or noise for any words that will be talked over.
-- The desk wraps its rows, and words that still can't fit go from the middle, marked "…". It has five
-  rows, so the transcript doesn't jump as you step. Only a long draft makes it taller, and never
-  leaves the transcript fewer than five. It shows a readback as soon as the order begins, even in a
-  replay.
-- Any call that gets everyone there wins, even one before the mistake or to a crew that made none.
-  You can try as often as you like, and each try starts from the original morning.
-- Nothing is saved. The menu's check marks last until you quit.
-- `q` does nothing in a draft, even with the help open over it. It does quit while the screen says
-  that the terminal is too small, even if a draft was begun.
 
-### Moving your call
-- Each press of `[` or `]` moves the call from where it now is, wherever the clock stands. The map
-  goes on following the same flight.
-- A nudge that wouldn't fit changes nothing, not even the clock, and doesn't jump to another gap. The
-  key bar says which way there's still room.
-- If the verdict was showing, the new one shows at once. Otherwise the replay plays from the call's
-  new second, even if it was paused.
-- A win found this way counts like any other, even if you move on before its verdict shows.
+### The screen
+- The transcript has all of the tower's words, but only noise for anyone else's that were talked
+  over. It doesn't say which pilot is speaking. It lists gaps of 6 s or more.
+- The desk wraps its rows, and words that still can't fit go from the middle, marked "…". It has five
+  rows, and only a long draft makes it taller. It shows a readback as soon as the order begins, even
+  in a replay.
+- A draft of "hold short" or "give way" gets its warning if the crew has no route, or if its route,
+  from where it is as the call ends, doesn't come onto that taxiway from off it. Any other warning
+  comes first. You can still send the call, and the crew reads it back.
+- `q` does nothing in the help over a draft. It does quit while the screen says that the terminal is
+  too small, even if a draft was begun.
+
+### A replay
+- The tower says just what it said before, at the same times, and the crews make the same requests.
+  Only their answers and their moves change. So a crew still asks to taxi after your call has given
+  it a route, even if it has left the gate that it names, or reached the runway.
+- A replay lists a quiet only once the call that ends it has begun. Its radio strip scrolls as if it
+  would never end. A transmission is listed whole as it begins, with the brackets or noise for any
+  words that will be talked over.
+- A nudge moves the call from where it now is, wherever the clock stands, and the map goes on
+  following the same flight. The key bar says which way there's still room. `[` and `]` do nothing
+  outside a replay, or while a dialog is open.
+- A win counts even if you move on before its verdict shows, whether the call was typed or nudged.
 - `r` goes back to the recording at the second to which you last moved the call.
-- The two keys do nothing in the menu, the recording or a draft, or while a dialog is open.
 
 ### The menu's numbered row
 - It takes a typed number, and not a pasted one.
 - The first digit since you came to the row, from another row or from a morning, replaces the old
   number. Backspace counts as typing, so a digit after it is added to what's left. A leading 0 and a
-  fourth digit are ignored. With no digit left, Enter does nothing.
-- Leaving a numbered morning that you've won since you opened it moves the row on to the next number,
-  though 999 stays. Winning Rush Hour moves on to this row.
+  fourth digit are ignored.
+- With no digit left, Enter does nothing. The row then shows no count of aircraft, and stays empty
+  until you type one.
+- Winning Rush Hour moves on to this row.
 - The row has a check mark if its number was won in this run. The closing line counts only the six.
-- With no digit left, the row shows no count of aircraft, and stays empty until you type one.
 - Started with anything but a number from 1 to 999, the game gives that range, and exits with 2.
 
 ### A numbered morning
-- Numbers 1 to 299 have three aircraft, 300 to 599 four, and the rest five.
 - A crew asks to taxi before the tower gives it a route, and on the recording it speaks only while
   on the frequency. No two flights share a call sign, start at the same stand (a gate or Cargo), or
   are bound for the same one.
@@ -118,4 +103,4 @@ None.
 - The first hint gives the time of the order that went wrong, the second the crew to call, and the
   third that call, at the first of its three seconds. The findings give the order's time, the crew
   that was misled, and the words that it lost or the call sign that it mistook. From 600, they name
-  the harmless mix-up too. All are shown whole at 80 by 24.
+  the harmless mix-up too.

@@ -1,4 +1,4 @@
-// There are only 999 numbered mornings, so every rule in NOTES.md is tried on every one.
+// There are only 999 numbered mornings, so every rule for them is tried on every one.
 import codec
 import sha256
 import ./airport { Place }

@@ -1,4 +1,4 @@
-// The rules in NOTES.md, tried on generated mornings that are far messier than the scenarios.
+// The game's rules, tried on generated mornings that are far messier than the scenarios.
 import ./airport { Place, Taxiway }
 import ./correction { Correction, Refusal }
 import ./ground { Ground }
