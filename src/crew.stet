@@ -66,8 +66,8 @@ pub fn Crew.hear(edit self, heard: [Phrase], at: Position) -> Reply? {
   // The rule: the crew does just what `reaction_to` says.
   claim Reaction { reply: result, crew: self } == (old self).reaction_to(heard, at)
 
-  // The other claims follow from that. They're kept to guard against a slip in `reaction_to`, which
-  // is as intricate as the code, so each rules out one harm without using it.
+  // The other claims guard against a slip in `reaction_to`, which is as intricate as the code. Each
+  // rules out one harm without using it.
 
   // A crew never changes its plan without reading back just the instructions that it heard.
   claim if result is some(:readback(said)) {

@@ -1,4 +1,4 @@
-import ./player { Player, backspace, end, enter, home, left, right, up }
+import ./player { Player, backspace, end, enter, home, right, up }
 import ./samples { each_of_six }
 import ./screens { desk_between, draft_on, ordered_on, read_back_on, strip_row, transcript_height }
 

@@ -1,5 +1,5 @@
 // The hints, and the findings that a player gets by following them.
-import ./player { Player, end, enter, escape, second_of, up }
+import ./player { Player, end, enter, escape, second_of }
 import ./samples { each_of_six }
 import ./screens { answer_on, findings_on, selected_row, transcript_on }
 

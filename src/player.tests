@@ -2,12 +2,12 @@
 import extra/term_ui as ui
 import ./app { App }
 import ./draft { Draft }
+import ./game { Game }
 import ./phrases { CallSign }
 import ./scenarios
 import ./screens { answer_on }
 import ./transcript
 import ./view
-import ./game { Game }
 
 pub const up = "\x1b[A"
 pub const down = "\x1b[B"

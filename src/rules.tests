@@ -4,7 +4,7 @@ import ./correction { Correction, Refusal }
 import ./ground { Ground }
 import ./mishearing { looks_clean }
 import ./morning { Flight, Morning, Script }
-import ./phrases { CallSign, Hold, Instruction, Phrase }
+import ./phrases { CallSign, Instruction, Phrase }
 import ./radio { Fade, Span, Transmission }
 import ./samples { cough, each_of_six, heron, twin }
 import ./status

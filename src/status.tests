@@ -1,7 +1,7 @@
 // What a flight is said to be doing.
 import ./morning { Flight, Script }
-import ./phrases { CallSign, taxi }
-import ./player { Player, end, right, second_of, up }
+import ./phrases { taxi }
+import ./player { Player, end, right, second_of }
 import ./radio { order }
 import ./samples { heron, otter }
 import ./scenarios
